@@ -1,0 +1,3 @@
+// Finds the stretches of a sequence where the gains outweigh the losses.
+
+pub module
