@@ -1,0 +1,61 @@
+// Returns each streak as (start, end, total).
+fn found(scores: [Int]) -> List<(Int, Int, Int)> {
+  find(scores, score => score).map(streak => (streak.start, streak.end, streak.total))
+}
+
+test "the example from Ruzzo and Tompa's paper" {
+  expect found([4, -5, 3, -3, 1, 2, -2, 2, -2, 1, 5]) == [(0, 1, 4), (2, 3, 3), (4, 11, 7)]
+}
+
+test "there's no streak without a gain" {
+  expect found([]) == []
+  expect found([0, 0]) == []
+  expect found([-1, 0, -7]) == []
+}
+
+test "a loss is bridged only if the gains on both sides outweigh it" {
+  expect found([3, -2, 3]) == [(0, 3, 4)]
+  expect found([2, -2, 3]) == [(0, 1, 2), (2, 3, 3)]
+  expect found([3, -2, 2]) == [(0, 1, 3), (2, 3, 2)]
+  expect found([2, -2, 2]) == [(0, 1, 2), (2, 3, 2)]
+}
+
+test "zeros are kept inside a streak, and left off its ends" {
+  expect found([0, 1, 0, 0, 1, 0]) == [(1, 5, 2)]
+}
+
+test "a late gain absorbs the streaks before it" {
+  expect found([9, -8, 7, -6, 5, -4]) == [(0, 1, 9), (2, 3, 7), (4, 5, 5)]
+  expect found([9, -8, 7, -6, 5, -4, 6]) == [(0, 1, 9), (2, 7, 8)]
+  expect found([9, -8, 7, -6, 5, -4, 7]) == [(0, 7, 10)]
+}
+
+test "items can be of any type" {
+  words: List<Text> = ["ad", "herons", "of", "Norfolk", "x"]
+  expect find(words, word => word.size - 3) == [Streak { start: 1, end: 4, total: 6 }]
+}
+
+test "each item is scored once, in order" {
+  var seen = List<Int>()
+  _ = find([3, -1, 2], item => {
+    seen.push(item)
+    item
+  })
+
+  expect seen == [3, -1, 2]
+}
+
+const most = Int.max_value()
+const least = Int.min_value()
+
+test "a total that's too large is refused, at the item that makes it so" {
+  expect found([most - 1, 1]) == [(0, 2, most)]
+  expect found([most, 1]) fails Overflow { position: 1 }
+  expect found([least, most, -1, 2, least]) fails Overflow { position: 3 }
+  expect "{Overflow { position: 3 }}" == "the total of a streak overflows at item 3"
+}
+
+test "losses never overflow" {
+  expect found([least, least, 5, least, least]) == [(2, 3, 5)]
+  expect found([most, least, most, -most, most]) == [(0, 1, most), (2, 3, most), (4, 5, most)]
+}
