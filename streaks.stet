@@ -17,9 +17,22 @@ Overflow is Shown {
 
 // Returns every streak, in order. It calls score once for each item, from first to last.
 pub fn find<T>(items: [T], score: fn(T) -> Int) -> List<Streak> fails Overflow {
-  var finder = Finder {}
+  var finder = Finder.new()
   for item in items { finder.push(score(item)) }
   finder.finish()
+}
+
+// Finds the streaks of a sequence whose scores arrive one at a time.
+pub type Finder {
+  pub readonly position: Size,  // How many scores it has accepted.
+
+  // The running total, counted from its lowest point so far. Counting from there means that it
+  // overflows only when a streak's total does, however large the losses are.
+  level: Int,
+
+  // These all lie after that lowest point, and the settled streaks lie before it.
+  candidates: List<Candidate>,
+  settled: List<Streak>,
 }
 
 // A streak of the items so far, which a later gain may still absorb.
@@ -31,19 +44,12 @@ type Candidate {
   link: Size?,  // The back link: the index of the nearest earlier candidate whose low is lower.
 }
 
-type Finder {
-  position: Size = 0,
-
-  // The running total, counted from its lowest point so far. Counting from there means that it
-  // overflows only when a streak's total does, however large the losses are.
-  level: Int = 0,
-
-  // These all lie after that lowest point, and the settled streaks lie before it.
-  candidates: List<Candidate> = [],
-  settled: List<Streak> = [],
+pub fn Finder.new() -> Finder {
+  Finder { position: 0, level: 0, candidates: [], settled: [] }
 }
 
-fn Finder.push(edit self, score: Int) fails Overflow {
+// Adds the next item's score. A score that's refused changes nothing.
+pub fn Finder.push(edit self, score: Int) fails Overflow {
   level = @level.checked_add(score) else fail Overflow { position: @position }
   if score > 0 {
     add_gain(edit @candidates, @position, @level, level)
@@ -56,11 +62,15 @@ fn Finder.push(edit self, score: Int) fails Overflow {
   @position += 1
 }
 
-fn Finder.finish(take self) -> List<Streak> {
-  Finder { candidates, settled, .. } = take self
-  var open = candidates, streaks = settled
-  settle(edit open, edit streaks)
-  streaks
+// Removes and returns the streaks that have settled, in order. A streak settles once the running
+// total falls back to its lowest point, since no later score can change it then.
+pub fn Finder.take_settled(edit self) -> List<Streak> { replace(edit @settled, []) }
+
+// Ends the sequence, and returns every streak that hasn't been taken yet, in order.
+pub fn Finder.finish(take self) -> List<Streak> {
+  var finder = self
+  settle(edit finder.candidates, edit finder.settled)
+  take finder.settled
 }
 
 // Adds the candidate that ends with a gain, which raised the level from before to after. It absorbs

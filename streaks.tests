@@ -59,3 +59,51 @@ test "losses never overflow" {
   expect found([least, least, 5, least, least]) == [(2, 3, 5)]
   expect found([most, least, most, -most, most]) == [(0, 1, most), (2, 3, most), (4, 5, most)]
 }
+
+test "a streak is handed over once, as soon as no later score can change it" {
+  var finder = Finder.new()
+  for score in [5, -3, 1, -2] { finder.push(score) }
+  expect finder.take_settled() == []
+
+  finder.push(-1)
+  expect finder.take_settled().map(streak => (streak.start, streak.end)) == [(0, 1), (2, 3)]
+  expect finder.take_settled() == []
+
+  finder.push(9)
+  expect finder.position == 6
+  expect finder.finish() == [Streak { start: 5, end: 6, total: 9 }]
+}
+
+type Step = push(i8) | take_settled
+
+test "taking streaks along the way doesn't change them" (steps: List<Step>) {
+  var finder = Finder.new(), scores = List<Int>(), taken = List<Streak>()
+  for step in steps {
+    match step {
+      :push(score) => {
+        finder.push(score)
+        scores.push(score)
+      }
+      :take_settled => taken.append(finder.take_settled())
+    }
+  }
+
+  expect taken + finder.finish() == find(scores, score => score)
+}
+
+test "a finder carries on as if a refused score had never come" {
+  var finder = Finder.new()
+  finder.push(most - 1)
+  expect finder.push(2) fails Overflow { position: 1 }
+  finder.push(1)
+  expect finder.finish() == [Streak { start: 0, end: 2, total: most }]
+}
+
+test "a finder keeps nothing of the streaks that it has handed over" {
+  var finder = Finder.new()
+  for _ in 0..1000 {
+    for score in [3, -2, 1, -2] { finder.push(score) }
+    expect finder.take_settled().size == 2
+    expect finder.candidates.is_empty() and finder.settled.is_empty()
+  }
+}
