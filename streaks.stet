@@ -5,6 +5,8 @@
 
 pub module
 
+part answer, proofs/finder, proofs/links
+
 // A maximal high-scoring stretch. Its items are items[start..end], so end is one past the last.
 pub data Streak { start: Size, end: Size, total: Int }
 
@@ -17,8 +19,15 @@ Overflow is Shown {
 
 // Returns every streak, in order. It calls score once for each item, from first to last.
 pub fn find<T>(items: [T], score: fn(T) -> Int) -> List<Streak> fails Overflow {
+  claim if succeeds { is_answer(heights_of(items.map(score)), result) }
+
   var finder = Finder.new()
-  for item in items { finder.push(score(item)) }
+  for at, item in items {
+    invariant finder.scores == items[..at].map(score) and finder.taken == []
+
+    finder.push(score(item))
+  }
+
   finder.finish()
 }
 
@@ -28,34 +37,71 @@ pub type Finder {
 
   // The running total, counted from its lowest point so far. Counting from there means that it
   // overflows only when a streak's total does, however large the losses are.
-  level: Int,
+  level: Level,
 
   // These all lie after that lowest point, and the settled streaks lie before it.
   candidates: List<Candidate>,
   settled: List<Streak>,
+
+  // The scores that it has accepted, and the streaks that take_settled has returned.
+  pub readonly scores: ProofOnly<List<Int>>,
+  pub readonly taken: ProofOnly<List<Streak>>,
 }
+  claim @position == @scores.size
+  claim is_ready(heights_of(@scores), @level, @candidates)
+  claim is_answer(heights_of(@scores), streaks_so_far(@taken, @settled, @candidates))
+
+type Level = Int where it >= 0
 
 // A streak of the items so far, which a later gain may still absorb.
 type Candidate {
   start: Size,
   end: Size,
-  low: Int,     // The level at start.
-  high: Int,    // The level at end.
+  low: Level,   // The level at start.
+  high: Level,  // The level at end.
   link: Size?,  // The back link: the index of the nearest earlier candidate whose low is lower.
 }
 
 pub fn Finder.new() -> Finder {
-  Finder { position: 0, level: 0, candidates: [], settled: [] }
+  claim result.scores == [] and result.taken == []
+
+  Finder {
+    position: 0,
+    level: 0,
+    candidates: [],
+    settled: [],
+    scores: proof_only([]),
+    taken: proof_only([]),
+  }
 }
 
 // Adds the next item's score. A score that's refused changes nothing.
 pub fn Finder.push(edit self, score: Int) fails Overflow {
+  claim if succeeds { @scores == old @scores + [score] and @taken == old @taken }
+  claim if fails { identical(self, old self) }
+
+  spec heights = heights_of(@scores)
+  spec next = heights[@position] + score
+  spec found = streaks_so_far(@taken, @settled, @candidates)
+  prove heights_of(@scores + [score]) == heights + [next]
+  proof still_sound(heights, next, heights[@position] - @level, @candidates)
+
   level = @level.checked_add(score) else fail Overflow { position: @position }
+  @scores = proof_only(@scores + [score])
   if score > 0 {
-    add_gain(edit @candidates, @position, @level, level)
-  } else if level <= 0 {
+    add_gain(edit @candidates, @position, @level, level, @scores)
+
+    spec kept = @taken.size + @settled.size + @candidates.size - 1
+    spec newest = @candidates[@candidates.size - 1].streak()
+    prove is_sound(heights + [next], heights[@position] - @level, @candidates, @candidates.size - 1)
+    proof gain_extends_answer(heights, next, found, kept, newest)
+    prove streaks_so_far(@taken, @settled, @candidates) == found[..kept] + [newest]
+  } else {
     // No stretch can gain by reaching back across the lowest point.
-    settle(edit @candidates, edit @settled)
+    if level <= 0 { settle(edit @candidates, edit @settled) }
+
+    proof loss_keeps_answer(heights, next, found)
+    prove streaks_so_far(@taken, @settled, @candidates) == found
   }
 
   @level = max(level, 0)
@@ -64,24 +110,63 @@ pub fn Finder.push(edit self, score: Int) fails Overflow {
 
 // Removes and returns the streaks that have settled, in order. A streak settles once the running
 // total falls back to its lowest point, since no later score can change it then.
-pub fn Finder.take_settled(edit self) -> List<Streak> { replace(edit @settled, []) }
+pub fn Finder.take_settled(edit self) -> List<Streak> {
+  claim @taken == old @taken + result and @scores == old @scores
+
+  @taken = proof_only(@taken + @settled)
+  replace(edit @settled, [])
+}
 
 // Ends the sequence, and returns every streak that hasn't been taken yet, in order.
 pub fn Finder.finish(take self) -> List<Streak> {
-  var finder = self
-  settle(edit finder.candidates, edit finder.settled)
-  take finder.settled
+  claim is_answer(heights_of(old @scores), old @taken + result)
+
+  var candidates = take @candidates, streaks = take @settled
+  settle(edit candidates, edit streaks)
+  streaks
 }
 
 // Adds the candidate that ends with a gain, which raised the level from before to after. It absorbs
 // each earlier candidate that starts lower and ends lower, along with all that lie between.
-fn add_gain(edit candidates: List<Candidate>, position: Size, before: Int, after: Int) {
+fn add_gain(
+  edit candidates: List<Candidate>,
+  position: Size,
+  before: Level,
+  after: Level,
+  scores: ProofOnly<List<Int>>,
+) {
+  spec heights = heights_of(scores)
+  spec floor = heights[position] - before
+
+  proved require scores.size == position + 1 and before < after
+  proved require after == heights[position + 1] - floor
+  proved require are_sound(heights, floor, candidates)
+  proved require can_skip_to(heights, candidates, last_index(candidates), position)
+
+  claim are_sound(heights, floor, candidates)
+  claim 1 <= candidates.size <= old candidates.size + 1
+  claim candidates[..candidates.size - 1] == (old candidates)[..candidates.size - 1]
+  claim candidates[candidates.size - 1].end == position + 1
+  claim is_longest_rise(heights, candidates[candidates.size - 1].start, position + 1)
+  claim candidates[candidates.size - 1].start
+    == if candidates.size <= old candidates.size {
+      (old candidates)[candidates.size - 1].start
+    } else {
+      position
+    }
+
   var start = position, low = before, kept = candidates.size
-  var link = Size.of(candidates.size - 1)
+  var link = last_index(candidates)
 
   // The new candidate's link skips all that this loop passes, so no later search visits them again.
   // That's what keeps the time linear.
   while link is some(index) {
+    invariant rises(heights, start, position + 1) and low == heights[start] - floor
+    invariant can_skip_to(heights, candidates, link, start)
+    invariant 0 <= kept <= candidates.size and if link is some(next) { next < kept }
+    invariant start == if kept < candidates.size { candidates[kept].start } else { position }
+
+    prove is_sound(heights, floor, candidates, index)
     earlier = candidates[index]
     if earlier.low < low {
       if earlier.high >= after { break }
@@ -95,11 +180,14 @@ fn add_gain(edit candidates: List<Candidate>, position: Size, before: Int, after
   candidates.push(Candidate { start, end: position + 1, low, high: after, link })
 }
 
-fn settle(edit candidates: List<Candidate>, edit settled: List<Streak>) {
-  for candidate in candidates {
-    Candidate { start, end, low, high, .. } = candidate
-    settled.push(Streak { start, end, total: high - low })
-  }
+fn last_index(candidates: [Candidate]) -> Size? { Size.of(candidates.size - 1) }
 
+fn settle(edit candidates: List<Candidate>, edit settled: List<Streak>) {
+  claim candidates == []
+    and settled == old settled + (old candidates).map(candidate => candidate.streak())
+
+  for candidate in candidates { settled.push(candidate.streak()) }
   candidates.clear()
 }
+
+fn Candidate.streak(self) -> Streak { Streak { start: @start, end: @end, total: @high - @low } }

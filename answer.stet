@@ -1,0 +1,51 @@
+// Says what the right answer is. Nothing here is compiled.
+//
+// It's put in terms of heights: the running total before each item, and after the last. The total
+// of scores[start..end] is then heights[end] - heights[start].
+
+part of streaks
+
+pub spec fn heights_of(scores: [Int]) -> [Int] {
+  claim result.size == scores.size + 1
+
+  last = scores.last() else return [0]
+  before = heights_of(scores[..scores.size - 1])
+  before + [before[scores.size - 1] + last]
+}
+
+// Whether a stretch has a positive total, which trimming either end would lower.
+pub spec fn rises(heights: [Int], start: Int, end: Int) -> Bool {
+  0 <= start < end < heights.size
+    and (every at in start + 1..end + 1 { heights[start] < heights[at] })
+    and (every at in start..end { heights[at] < heights[end] })
+}
+
+// Whether found is exactly the maximal stretches that rise, in order, with their totals.
+pub spec fn is_answer(heights: [Int], found: [Streak]) -> Bool {
+  all_rise(heights, found) and are_in_order(found) and misses_none(heights, found)
+}
+
+pub spec fn all_rise(heights: [Int], found: [Streak]) -> Bool {
+  every streak in found {
+    rises(heights, streak.start, streak.end)
+      and streak.total == heights[streak.end] - heights[streak.start]
+  }
+}
+
+pub spec fn are_in_order(found: [Streak]) -> Bool {
+  every later in 0..found.size {
+    every earlier in 0..later { found[earlier].end <= found[later].start }
+  }
+}
+
+pub spec fn misses_none(heights: [Int], found: [Streak]) -> Bool {
+  every end in 0..heights.size {
+    every start in 0..end {
+      if rises(heights, start, end) { covers(found, start, end) }
+    }
+  }
+}
+
+pub spec fn covers(found: [Streak], start: Int, end: Int) -> Bool {
+  any streak in found { streak.start <= start and end <= streak.end }
+}

@@ -1,0 +1,47 @@
+// Why a Finder always holds the answer for the scores so far.
+
+part of streaks
+
+// Every streak that the finder would have returned if the sequence ended here.
+spec fn streaks_so_far(taken: [Streak], settled: [Streak], candidates: [Candidate]) -> [Streak] {
+  taken + settled + candidates.map(candidate => candidate.streak())
+}
+
+spec fn is_ready(heights: [Int], level: Int, candidates: [Candidate]) -> Bool {
+  if heights.size == 0 { return false }
+  position = heights.size - 1
+  floor = heights[position] - level
+  is_floor(heights, floor)
+    and are_sound(heights, floor, candidates)
+    and can_skip_to(heights, candidates, last_index(candidates), position)
+}
+
+spec fn is_floor(heights: [Int], floor: Int) -> Bool {
+  heights.has(floor) and every height in heights { floor <= height }
+}
+
+proof fn still_sound(heights: [Int], next: Int, floor: Int, candidates: [Candidate]) {
+  require are_sound(heights, floor, candidates)
+  claim are_sound(heights + [next], floor, candidates)
+}
+
+// No stretch that rises can end with a loss or a zero.
+proof fn loss_keeps_answer(heights: [Int], next: Int, found: [Streak]) {
+  require is_answer(heights, found), heights.size > 0, next <= heights[heights.size - 1]
+  claim is_answer(heights + [next], found)
+}
+
+// The longest stretch that rises to the new end takes the place of the streaks that it contains.
+proof fn gain_extends_answer(
+  heights: [Int],
+  next: Int,
+  found: [Streak],
+  kept: Int,
+  newest: Streak,
+) {
+  require is_answer(heights, found), 0 <= kept <= found.size
+  require newest.end == heights.size, is_longest_rise(heights + [next], newest.start, newest.end)
+  require newest.total == next - heights[newest.start]
+  require newest.start == if kept < found.size { found[kept].start } else { heights.size - 1 }
+  claim is_answer(heights + [next], found[..kept] + [newest])
+}

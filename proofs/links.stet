@@ -1,0 +1,43 @@
+// What the candidates and their back links mean, and why the search along them is right.
+
+part of streaks
+
+// Whether a search backward from start can go straight to link. If there's one, the heights since
+// it ended lie between its end's and start's. If not, start is a lowest point.
+spec fn can_skip_to(heights: [Int], candidates: [Candidate], link: Size?, start: Int) -> Bool {
+  0 <= start < heights.size
+    and if link is some(index) {
+      index < candidates.size and is_descent(heights, candidates[index].end, start)
+    } else {
+      is_lowest(heights, start)
+    }
+}
+
+spec fn is_descent(heights: [Int], from: Int, to: Int) -> Bool {
+  0 <= from <= to < heights.size
+    and every at in from..to + 1 { heights[to] <= heights[at] <= heights[from] }
+}
+
+spec fn is_lowest(heights: [Int], point: Int) -> Bool {
+  0 <= point < heights.size and every at in 0..point { heights[point] <= heights[at] }
+}
+
+// Levels are counted from floor, the lowest height.
+spec fn is_sound(heights: [Int], floor: Int, candidates: [Candidate], index: Int) -> Bool {
+  if not (0 <= index < candidates.size) { return false }
+  candidate = candidates[index]
+  rises(heights, candidate.start, candidate.end)
+    and candidate.low == heights[candidate.start] - floor
+    and candidate.high == heights[candidate.end] - floor
+    and can_skip_to(heights, candidates, candidate.link, candidate.start)
+    and if candidate.link is some(link) { link < index and candidate.high <= candidates[link].high }
+}
+
+spec fn are_sound(heights: [Int], floor: Int, candidates: [Candidate]) -> Bool {
+  every index in 0..candidates.size { is_sound(heights, floor, candidates, index) }
+}
+
+// Whether no stretch that starts earlier rises to the same end.
+spec fn is_longest_rise(heights: [Int], start: Int, end: Int) -> Bool {
+  rises(heights, start, end) and every earlier in 0..start { not rises(heights, earlier, end) }
+}
