@@ -49,3 +49,9 @@ pub spec fn misses_none(heights: [Int], found: [Streak]) -> Bool {
 pub spec fn covers(found: [Streak], start: Int, end: Int) -> Bool {
   any streak in found { streak.start <= start and end <= streak.end }
 }
+
+// Whether some stretch that ends here has a total that's too large for an Int.
+pub spec fn overflows_at(heights: [Int], end: Int) -> Bool {
+  0 <= end < heights.size
+    and any start in 0..end { heights[end] - heights[start] > Int.max_value() }
+}

@@ -5,6 +5,8 @@
 
 pub module
 
+must only panic explicitly
+
 part answer, proofs/finder, proofs/links
 
 // A maximal high-scoring stretch. Its items are items[start..end], so end is one past the last.
@@ -19,11 +21,19 @@ Overflow is Shown {
 
 // Returns every streak, in order. It calls score once for each item, from first to last.
 pub fn find<T>(items: [T], score: fn(T) -> Int) -> List<Streak> fails Overflow {
-  claim if succeeds { is_answer(heights_of(items.map(score)), result) }
+  spec heights = heights_of(items.map(score))
+
+  claim if succeeds { is_answer(heights, result) }
+  claim fails == any end in 0..heights.size { overflows_at(heights, end) }
 
   var finder = Finder.new()
   for at, item in items {
     invariant finder.scores == items[..at].map(score) and finder.taken == []
+    invariant every end in 0..at + 1 { not overflows_at(heights, end) }
+
+    proof heights_of_prefix(items.map(score), at + 1)
+    prove finder.scores + [score(item)] == items.map(score)[..at + 1]
+    prove overflows_at(heights[..at + 2], at + 1) == overflows_at(heights, at + 1)
 
     finder.push(score(item))
   }
@@ -78,22 +88,25 @@ pub fn Finder.new() -> Finder {
 // Adds the next item's score. A score that's refused changes nothing.
 pub fn Finder.push(edit self, score: Int) fails Overflow {
   claim if succeeds { @scores == old @scores + [score] and @taken == old @taken }
+  claim fails == overflows_at(heights_of(old @scores + [score]), old @position + 1)
   claim if fails { identical(self, old self) }
 
   spec heights = heights_of(@scores)
+  spec floor = heights[@position] - @level
   spec next = heights[@position] + score
   spec found = streaks_so_far(@taken, @settled, @candidates)
   prove heights_of(@scores + [score]) == heights + [next]
-  proof still_sound(heights, next, heights[@position] - @level, @candidates)
+  proof still_sound(heights, next, floor, @candidates)
 
   level = @level.checked_add(score) else fail Overflow { position: @position }
+  @position += 1
   @scores = proof_only(@scores + [score])
   if score > 0 {
     add_gain(edit @candidates, @position, @level, level, @scores)
 
     spec kept = @taken.size + @settled.size + @candidates.size - 1
     spec newest = @candidates[@candidates.size - 1].streak()
-    prove is_sound(heights + [next], heights[@position] - @level, @candidates, @candidates.size - 1)
+    prove is_sound(heights + [next], floor, @candidates, @candidates.size - 1)
     proof gain_extends_answer(heights, next, found, kept, newest)
     prove streaks_so_far(@taken, @settled, @candidates) == found[..kept] + [newest]
   } else {
@@ -105,7 +118,6 @@ pub fn Finder.push(edit self, score: Int) fails Overflow {
   }
 
   @level = max(level, 0)
-  @position += 1
 }
 
 // Removes and returns the streaks that have settled, in order. A streak settles once the running
@@ -130,41 +142,41 @@ pub fn Finder.finish(take self) -> List<Streak> {
 // each earlier candidate that starts lower and ends lower, along with all that lie between.
 fn add_gain(
   edit candidates: List<Candidate>,
-  position: Size,
+  end: Size,
   before: Level,
   after: Level,
   scores: ProofOnly<List<Int>>,
 ) {
   spec heights = heights_of(scores)
-  spec floor = heights[position] - before
+  spec floor = heights[end - 1] - before
 
-  proved require scores.size == position + 1 and before < after
-  proved require after == heights[position + 1] - floor
+  proved require scores.size == end and end > 0 and before < after
+  proved require after == heights[end] - floor
   proved require are_sound(heights, floor, candidates)
-  proved require can_skip_to(heights, candidates, last_index(candidates), position)
+  proved require can_skip_to(heights, candidates, last_index(candidates), end - 1)
 
   claim are_sound(heights, floor, candidates)
   claim 1 <= candidates.size <= old candidates.size + 1
   claim candidates[..candidates.size - 1] == (old candidates)[..candidates.size - 1]
-  claim candidates[candidates.size - 1].end == position + 1
-  claim is_longest_rise(heights, candidates[candidates.size - 1].start, position + 1)
+  claim candidates[candidates.size - 1].end == end
+  claim is_longest_rise(heights, candidates[candidates.size - 1].start, end)
   claim candidates[candidates.size - 1].start
     == if candidates.size <= old candidates.size {
       (old candidates)[candidates.size - 1].start
     } else {
-      position
+      end - 1
     }
 
-  var start = position, low = before, kept = candidates.size
+  var start = end - 1, low = before, kept = candidates.size
   var link = last_index(candidates)
 
   // The new candidate's link skips all that this loop passes, so no later search visits them again.
   // That's what keeps the time linear.
   while link is some(index) {
-    invariant rises(heights, start, position + 1) and low == heights[start] - floor
+    invariant rises(heights, start, end) and low == heights[start] - floor
     invariant can_skip_to(heights, candidates, link, start)
     invariant 0 <= kept <= candidates.size and if link is some(next) { next < kept }
-    invariant start == if kept < candidates.size { candidates[kept].start } else { position }
+    invariant start == if kept < candidates.size { candidates[kept].start } else { end - 1 }
 
     prove is_sound(heights, floor, candidates, index)
     earlier = candidates[index]
@@ -177,7 +189,7 @@ fn add_gain(
   }
 
   candidates.truncate(kept)
-  candidates.push(Candidate { start, end: position + 1, low, high: after, link })
+  candidates.push(Candidate { start, end, low, high: after, link })
 }
 
 fn last_index(candidates: [Candidate]) -> Size? { Size.of(candidates.size - 1) }

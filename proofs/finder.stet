@@ -45,3 +45,8 @@ proof fn gain_extends_answer(
   require newest.start == if kept < found.size { found[kept].start } else { heights.size - 1 }
   claim is_answer(heights + [next], found[..kept] + [newest])
 }
+
+proof fn heights_of_prefix(scores: [Int], size: Int) {
+  require 0 <= size <= scores.size
+  claim heights_of(scores[..size]) == heights_of(scores)[..size + 1]
+}
