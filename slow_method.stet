@@ -1,0 +1,132 @@
+// The slow method of SPEC.md, and the proof that it gives the same answer. Nothing here is
+// compiled, and the package's users can't import it.
+import ./streaks { Streak, covers, heights_of, is_answer, rises }
+
+pub spec data Stretch { start: Int, end: Int, total: Int }
+
+// Takes the best stretch between from and to, and repeats on either side.
+pub spec fn slow_method(scores: [Int], from: Int, to: Int) -> [Stretch] {
+  decreases to - from
+
+  if not (0 <= from < to <= scores.size) { return [] }
+  best = best_stretch(scores, from, to)
+  if best.total <= 0 { return [] }
+  slow_method(scores, from, best.start) + [best] + slow_method(scores, best.end, to)
+}
+
+// This is an empty stretch if none has a positive total.
+spec fn best_stretch(scores: [Int], from: Int, to: Int) -> Stretch {
+  require 0 <= from <= to <= scores.size
+  decreases to - from
+
+  claim from <= result.start <= result.end <= to
+  claim result == stretch(scores, result.start, result.end)
+  claim every start in from..to + 1 {
+    every end in start..to + 1 { not beats(stretch(scores, start, end), result) }
+  }
+
+  if from == to { return stretch(scores, from, to) }
+  better(best_prefix(scores, from, to), best_stretch(scores, from + 1, to))
+}
+
+spec fn best_prefix(scores: [Int], from: Int, to: Int) -> Stretch {
+  require 0 <= from <= to <= scores.size
+  decreases to - from
+
+  claim from <= result.end <= to and result == stretch(scores, from, result.end)
+  claim every end in from..to + 1 { not beats(stretch(scores, from, end), result) }
+
+  if from == to { return stretch(scores, from, to) }
+  better(best_prefix(scores, from, to - 1), stretch(scores, from, to))
+}
+
+spec fn better(first: Stretch, second: Stretch) -> Stretch {
+  if beats(second, first) { second } else { first }
+}
+
+// The higher total wins, and the shorter stretch on a tie.
+spec fn beats(a: Stretch, b: Stretch) -> Bool {
+  a.total > b.total or (a.total == b.total and a.end - a.start < b.end - b.start)
+}
+
+spec fn stretch(scores: [Int], start: Int, end: Int) -> Stretch {
+  require 0 <= start <= end <= scores.size
+
+  Stretch { start, end, total: scores[start..end].sum() }
+}
+
+pub spec fn as_stretches(found: [Streak]) -> [Stretch] {
+  found.map(streak => Stretch { start: streak.start, end: streak.end, total: streak.total })
+}
+
+pub proof fn agrees_with_slow_method(scores: [Int], found: [Streak]) {
+  require is_answer(heights_of(scores), found)
+  claim as_stretches(found) == slow_method(scores, 0, scores.size)
+
+  agrees_between(scores, found, 0, scores.size, 0, found.size)
+}
+
+// Between from and to lie just the streaks found[first..last].
+proof fn agrees_between(scores: [Int], found: [Streak], from: Int, to: Int, first: Int, last: Int) {
+  require is_answer(heights_of(scores), found)
+  require 0 <= from <= to <= scores.size, 0 <= first <= last <= found.size
+  require every index in 0..first { found[index].end <= from }
+  require every index in first..last { from <= found[index].start and found[index].end <= to }
+  require every index in last..found.size { to <= found[index].start }
+  decreases to - from
+
+  claim as_stretches(found[first..last]) == slow_method(scores, from, to)
+
+  best = best_stretch(scores, from, to)
+  if best.total > 0 {
+    best_rises(scores, from, to)
+    prove covers(found, best.start, best.end)
+    if found.find_where(streak => streak.start <= best.start and best.end <= streak.end)
+        is some(index) {
+      prove first <= index < last
+      total_is_climb(scores, best.start, best.end)
+      total_is_climb(scores, found[index].start, found[index].end)
+      prove not beats(stretch(scores, found[index].start, found[index].end), best)
+      prove found[index].start == best.start and found[index].end == best.end
+      agrees_between(scores, found, from, best.start, first, index)
+      agrees_between(scores, found, best.end, to, index + 1, last)
+      prove as_stretches(found[first..last])
+        == as_stretches(found[first..index]) + [best] + as_stretches(found[index + 1..last])
+    }
+  } else if first < last {
+    total_is_climb(scores, found[first].start, found[first].end)
+    prove not beats(stretch(scores, found[first].start, found[first].end), best)
+  }
+}
+
+proof fn best_rises(scores: [Int], from: Int, to: Int) {
+  require 0 <= from <= to <= scores.size, best_stretch(scores, from, to).total > 0
+
+  spec best = best_stretch(scores, from, to)
+  spec heights = heights_of(scores)
+  claim rises(heights, best.start, best.end)
+
+  total_is_climb(scores, best.start, best.end)
+  prove every at in best.start + 1..best.end + 1 { heights[best.start] < heights[at] } by {
+    total_is_climb(scores, at, best.end)
+    prove not beats(stretch(scores, at, best.end), best)
+  }
+
+  prove every at in best.start..best.end { heights[at] < heights[best.end] } by {
+    total_is_climb(scores, best.start, at)
+    prove not beats(stretch(scores, best.start, at), best)
+  }
+}
+
+pub proof fn total_is_climb(scores: [Int], start: Int, end: Int) {
+  require 0 <= start <= end <= scores.size
+  claim scores[start..end].sum() == heights_of(scores)[end] - heights_of(scores)[start]
+
+  height_is_sum(scores, start)
+  height_is_sum(scores, end)
+}
+
+proof fn height_is_sum(scores: [Int], at: Int) {
+  require 0 <= at <= scores.size
+  claim heights_of(scores)[at] == scores[..at].sum()
+}
