@@ -15,7 +15,7 @@ pub spec fn slow_method(scores: [Int], from: Int, to: Int) -> [Stretch] {
 }
 
 // This is an empty stretch if none has a positive total.
-spec fn best_stretch(scores: [Int], from: Int, to: Int) -> Stretch {
+pub spec fn best_stretch(scores: [Int], from: Int, to: Int) -> Stretch {
   require 0 <= from <= to <= scores.size
   decreases to - from
 
@@ -49,7 +49,7 @@ spec fn beats(a: Stretch, b: Stretch) -> Bool {
   a.total > b.total or (a.total == b.total and a.end - a.start < b.end - b.start)
 }
 
-spec fn stretch(scores: [Int], start: Int, end: Int) -> Stretch {
+pub spec fn stretch(scores: [Int], start: Int, end: Int) -> Stretch {
   require 0 <= start <= end <= scores.size
 
   Stretch { start, end, total: scores[start..end].sum() }

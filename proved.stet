@@ -1,0 +1,124 @@
+// The package's promises, put in plain sums of the scores, and proved of real calls. This file is
+// only here for its proofs, and the package's users can't import it.
+import ./slow_method {
+  agrees_with_slow_method, as_stretches, best_stretch, slow_method, stretch, total_is_climb,
+}
+import ./streaks { Finder, Streak, heights_of, is_answer, overflows_at }
+
+// Scoring each number as itself covers every sequence that a score function could give.
+pub fn find_in_scores(scores: [Int]) -> List<Streak> {
+  // They come in order, and never overlap.
+  claim if succeeds {
+    every later in 0..result.size {
+      every earlier in 0..later { result[earlier].end <= result[later].start }
+    }
+  }
+
+  claim if succeeds {
+    every streak in result { is_high_scoring(scores, streak) }
+  }
+
+  // If any item scores above zero, a best stretch of the whole sequence is among them.
+  claim if succeeds and scores.any(score => score > 0) {
+    any streak in result { is_unbeaten(scores, streak.total) }
+  }
+
+  claim if succeeds { as_stretches(result) == slow_method(scores, 0, scores.size) }
+
+  // It fails only if there's a total that it couldn't return.
+  claim succeeds == is_unbeaten(scores, Int.max_value())
+
+  prove scores.map(score => score) == scores
+  proof overflow_is_a_large_sum(scores)
+  found = streaks.find(scores, score => score)
+  proof agrees_with_slow_method(scores, found)
+  proof all_are_high_scoring(scores, found)
+  proof has_a_best_stretch(scores, found)
+  found
+}
+
+// Its total is right and is positive, and trimming either end would lower it.
+spec fn is_high_scoring(scores: [Int], streak: Streak) -> Bool {
+  streak.start < streak.end <= scores.size
+    and streak.total == scores[streak.start..streak.end].sum()
+    and streak.total > 0
+    and every cut in streak.start + 1..streak.end {
+      scores[cut..streak.end].sum() < streak.total
+        and scores[streak.start..cut].sum() < streak.total
+    }
+}
+
+// No stretch of the sequence totals more than this.
+spec fn is_unbeaten(scores: [Int], total: Int) -> Bool {
+  every end in 0..scores.size + 1 {
+    every start in 0..end { scores[start..end].sum() <= total }
+  }
+}
+
+pub type Step = push(Int) | take_settled
+
+// However the scores are fed in and the streaks taken, they add up to the slow method's answer for
+// the scores that were accepted.
+pub fn feed_gradually(steps: [Step]) -> (List<Int>, List<Streak>) {
+  claim as_stretches(result.1) == slow_method(result.0, 0, result.0.size)
+
+  var finder = Finder.new(), accepted = List<Int>(), found = List<Streak>()
+  for step in steps {
+    invariant finder.scores == accepted and finder.taken == found
+
+    match step {
+      :push(score) => {
+        finder.push(score) catch _ { continue }
+        accepted.push(score)
+      }
+      :take_settled => found.append(finder.take_settled())
+    }
+  }
+
+  found.append(finder.finish())
+  proof agrees_with_slow_method(accepted, found)
+  (accepted, found)
+}
+
+proof fn all_are_high_scoring(scores: [Int], found: [Streak]) {
+  require is_answer(heights_of(scores), found)
+  claim every streak in found { is_high_scoring(scores, streak) }
+
+  totals_are_climbs(scores)
+}
+
+proof fn has_a_best_stretch(scores: [Int], found: [Streak]) {
+  require as_stretches(found) == slow_method(scores, 0, scores.size)
+  claim if scores.any(score => score > 0) {
+    any streak in found { is_unbeaten(scores, streak.total) }
+  }
+
+  if scores.find_where(score => score > 0) is some(at) {
+    best = best_stretch(scores, 0, scores.size)
+    prove 0 < stretch(scores, at, at + 1).total <= best.total
+    prove every end in 0..scores.size + 1 {
+      every start in 0..end { scores[start..end].sum() <= best.total }
+    } by {
+      prove stretch(scores, start, end).total <= best.total
+    }
+
+    prove found[slow_method(scores, 0, best.start).size].total == best.total
+  }
+}
+
+proof fn overflow_is_a_large_sum(scores: [Int]) {
+  claim is_unbeaten(scores, Int.max_value())
+    == every end in 0..scores.size + 1 { not overflows_at(heights_of(scores), end) }
+
+  totals_are_climbs(scores)
+}
+
+proof fn totals_are_climbs(scores: [Int]) {
+  spec heights = heights_of(scores)
+
+  claim every end in 0..scores.size + 1 {
+    every start in 0..end { scores[start..end].sum() == heights[end] - heights[start] }
+  } by {
+    total_is_climb(scores, start, end)
+  }
+}
