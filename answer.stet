@@ -55,3 +55,8 @@ pub spec fn overflows_at(heights: [Int], end: Int) -> Bool {
   0 <= end < heights.size
     and any start in 0..end { heights[end] - heights[start] > Int.max_value() }
 }
+
+// Whether the running total has never been lower than at this point.
+pub spec fn is_lowest(heights: [Int], point: Int) -> Bool {
+  0 <= point < heights.size and every at in 0..point { heights[point] <= heights[at] }
+}

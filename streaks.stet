@@ -58,6 +58,7 @@ pub type Finder {
   pub readonly taken: ProofOnly<List<Streak>>,
 }
   claim @position == @scores.size
+  claim (@level == 0) == @candidates.is_empty()
   claim is_ready(heights_of(@scores), @level, @candidates)
   claim is_answer(heights_of(@scores), streaks_so_far(@taken, @settled, @candidates))
 
@@ -124,6 +125,7 @@ pub fn Finder.push(edit self, score: Int) fails Overflow {
 // total falls back to its lowest point, since no later score can change it then.
 pub fn Finder.take_settled(edit self) -> List<Streak> {
   claim @taken == old @taken + result and @scores == old @scores
+  claim if is_lowest(heights_of(@scores), @position) { is_answer(heights_of(@scores), @taken) }
 
   @taken = proof_only(@taken + @settled)
   replace(edit @settled, [])

@@ -18,10 +18,6 @@ spec fn is_descent(heights: [Int], from: Int, to: Int) -> Bool {
     and every at in from..to + 1 { heights[to] <= heights[at] <= heights[from] }
 }
 
-spec fn is_lowest(heights: [Int], point: Int) -> Bool {
-  0 <= point < heights.size and every at in 0..point { heights[point] <= heights[at] }
-}
-
 // Levels are counted from floor, the lowest height.
 spec fn is_sound(heights: [Int], floor: Int, candidates: [Candidate], index: Int) -> Bool {
   if not (0 <= index < candidates.size) { return false }
