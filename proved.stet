@@ -7,6 +7,9 @@ import ./streaks { Finder, Streak, heights_of, is_answer, overflows_at }
 
 // Scoring each number as itself covers every sequence that a score function could give.
 pub fn find_in_scores(scores: [Int]) -> List<Streak> {
+  claim never panics
+  claim terminates
+
   // They come in order, and never overlap.
   claim if succeeds {
     every later in 0..result.size {

@@ -179,6 +179,7 @@ fn add_gain(
     invariant can_skip_to(heights, candidates, link, start)
     invariant 0 <= kept <= candidates.size and if link is some(next) { next < kept }
     invariant start == if kept < candidates.size { candidates[kept].start } else { end - 1 }
+    decreases if link is some(next) { next + 1 } else { 0 }
 
     prove is_sound(heights, floor, candidates, index)
     earlier = candidates[index]
