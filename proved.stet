@@ -1,8 +1,6 @@
 // The package's promises, put in plain sums of the scores, and proved of real calls. This file is
 // only here for its proofs, and the package's users can't import it.
-import ./slow_method {
-  agrees_with_slow_method, as_stretches, best_stretch, slow_method, stretch, total_is_climb,
-}
+import ./slow_method { agrees_with_slow_method, as_stretches, best_stretch, slow_method, stretch }
 import ./streaks { Finder, Streak, heights_of, is_answer, overflows_at }
 
 // Scoring each number as itself covers every sequence that a score function could give.
@@ -99,12 +97,6 @@ proof fn has_a_best_stretch(scores: [Int], found: [Streak]) {
   if scores.find_where(score => score > 0) is some(at) {
     best = best_stretch(scores, 0, scores.size)
     prove 0 < stretch(scores, at, at + 1).total <= best.total
-    prove every end in 0..scores.size + 1 {
-      every start in 0..end { scores[start..end].sum() <= best.total }
-    } by {
-      prove stretch(scores, start, end).total <= best.total
-    }
-
     prove found[slow_method(scores, 0, best.start).size].total == best.total
   }
 }
@@ -121,7 +113,5 @@ proof fn totals_are_climbs(scores: [Int]) {
 
   claim every end in 0..scores.size + 1 {
     every start in 0..end { scores[start..end].sum() == heights[end] - heights[start] }
-  } by {
-    total_is_climb(scores, start, end)
   }
 }

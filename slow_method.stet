@@ -83,15 +83,14 @@ proof fn agrees_between(scores: [Int], found: [Streak], from: Int, to: Int, firs
     prove covers(found, best.start, best.end)
     if found.find_where(streak => streak.start <= best.start and best.end <= streak.end)
         is some(index) {
-      prove first <= index < last
       total_is_climb(scores, best.start, best.end)
       total_is_climb(scores, found[index].start, found[index].end)
       prove not beats(stretch(scores, found[index].start, found[index].end), best)
+
+      // The streak that contains the best stretch would beat it if it were any longer.
       prove found[index].start == best.start and found[index].end == best.end
       agrees_between(scores, found, from, best.start, first, index)
       agrees_between(scores, found, best.end, to, index + 1, last)
-      prove as_stretches(found[first..last])
-        == as_stretches(found[first..index]) + [best] + as_stretches(found[index + 1..last])
     }
   } else if first < last {
     total_is_climb(scores, found[first].start, found[first].end)
@@ -99,6 +98,7 @@ proof fn agrees_between(scores: [Int], found: [Streak], from: Int, to: Int, firs
   }
 }
 
+// If trimming the best stretch didn't lower its total, what's left would beat it.
 proof fn best_rises(scores: [Int], from: Int, to: Int) {
   require 0 <= from <= to <= scores.size, best_stretch(scores, from, to).total > 0
 
@@ -114,19 +114,10 @@ proof fn best_rises(scores: [Int], from: Int, to: Int) {
 
   prove every at in best.start..best.end { heights[at] < heights[best.end] } by {
     total_is_climb(scores, best.start, at)
-    prove not beats(stretch(scores, best.start, at), best)
   }
 }
 
-pub proof fn total_is_climb(scores: [Int], start: Int, end: Int) {
+proof fn total_is_climb(scores: [Int], start: Int, end: Int) {
   require 0 <= start <= end <= scores.size
   claim scores[start..end].sum() == heights_of(scores)[end] - heights_of(scores)[start]
-
-  height_is_sum(scores, start)
-  height_is_sum(scores, end)
-}
-
-proof fn height_is_sum(scores: [Int], at: Int) {
-  require 0 <= at <= scores.size
-  claim heights_of(scores)[at] == scores[..at].sum()
 }

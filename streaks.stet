@@ -33,7 +33,6 @@ pub fn find<T>(items: [T], score: fn(T) -> Int) -> List<Streak> fails Overflow {
 
     proof heights_of_prefix(items.map(score), at + 1)
     prove finder.scores + [score(item)] == items.map(score)[..at + 1]
-    prove overflows_at(heights[..at + 2], at + 1) == overflows_at(heights, at + 1)
 
     finder.push(score(item))
   }
@@ -96,7 +95,6 @@ pub fn Finder.push(edit self, score: Int) fails Overflow {
   spec floor = heights[@position] - @level
   spec next = heights[@position] + score
   spec found = streaks_so_far(@taken, @settled, @candidates)
-  prove heights_of(@scores + [score]) == heights + [next]
   proof still_sound(heights, next, floor, @candidates)
 
   level = @level.checked_add(score) else fail Overflow { position: @position }
@@ -107,7 +105,6 @@ pub fn Finder.push(edit self, score: Int) fails Overflow {
 
     spec kept = @taken.size + @settled.size + @candidates.size - 1
     spec newest = @candidates[@candidates.size - 1].streak()
-    prove is_sound(heights + [next], floor, @candidates, @candidates.size - 1)
     proof gain_extends_answer(heights, next, found, kept, newest)
     prove streaks_so_far(@taken, @settled, @candidates) == found[..kept] + [newest]
   } else {
@@ -115,7 +112,6 @@ pub fn Finder.push(edit self, score: Int) fails Overflow {
     if level <= 0 { settle(edit @candidates, edit @settled) }
 
     proof loss_keeps_answer(heights, next, found)
-    prove streaks_so_far(@taken, @settled, @candidates) == found
   }
 
   @level = max(level, 0)
@@ -157,6 +153,7 @@ fn add_gain(
   proved require are_sound(heights, floor, candidates)
   proved require can_skip_to(heights, candidates, last_index(candidates), end - 1)
 
+  // The new candidate comes last, and starts where the first one that it replaces did.
   claim are_sound(heights, floor, candidates)
   claim 1 <= candidates.size <= old candidates.size + 1
   claim candidates[..candidates.size - 1] == (old candidates)[..candidates.size - 1]
@@ -178,10 +175,8 @@ fn add_gain(
     invariant rises(heights, start, end) and low == heights[start] - floor
     invariant can_skip_to(heights, candidates, link, start)
     invariant 0 <= kept <= candidates.size and if link is some(next) { next < kept }
-    invariant start == if kept < candidates.size { candidates[kept].start } else { end - 1 }
     decreases if link is some(next) { next + 1 } else { 0 }
 
-    prove is_sound(heights, floor, candidates, index)
     earlier = candidates[index]
     if earlier.low < low {
       if earlier.high >= after { break }
