@@ -63,13 +63,19 @@ pub type Finder {
 
 type Level = Int where it >= 0
 
+// A link that's kept as a distance can only lead backward, so a search along the links has to end.
+type Distance = Int where it >= 1
+
 // A streak of the items so far, which a later gain may still absorb.
 type Candidate {
   start: Size,
   end: Size,
   low: Level,   // The level at start.
   high: Level,  // The level at end.
-  link: Size?,  // The back link: the index of the nearest earlier candidate whose low is lower.
+
+  // The back link: how far back the nearest candidate with a lower low is. If there's none, it
+  // leads past the first candidate.
+  back: Distance,
 }
 
 pub fn Finder.new() -> Finder {
@@ -148,7 +154,8 @@ fn add_gain(
   spec heights = heights_of(scores)
   spec floor = heights[end - 1] - before
 
-  proved require scores.size == end and end > 0 and before < after
+  require end > 0
+  proved require scores.size == end and before < after
   proved require after == heights[end] - floor
   proved require are_sound(heights, floor, candidates)
   proved require can_skip_to(heights, candidates, last_index(candidates), end - 1)
@@ -183,11 +190,18 @@ fn add_gain(
       (start, low, kept) = (earlier.start, earlier.low, index)
     }
 
-    link = earlier.link
+    link = link_from(candidates, index)
   }
 
   candidates.truncate(kept)
-  candidates.push(Candidate { start, end, low, high: after, link })
+  candidates.push(Candidate { start, end, low, high: after, back: kept - (link else -1) })
+}
+
+// The index that a candidate's back link leads to.
+fn link_from(candidates: [Candidate], index: Size) -> Size? {
+  require index < candidates.size
+
+  Size.of(index - candidates[index].back)
 }
 
 fn last_index(candidates: [Candidate]) -> Size? { Size.of(candidates.size - 1) }

@@ -22,11 +22,12 @@ spec fn is_descent(heights: [Int], from: Int, to: Int) -> Bool {
 spec fn is_sound(heights: [Int], floor: Int, candidates: [Candidate], index: Int) -> Bool {
   if not (0 <= index < candidates.size) { return false }
   candidate = candidates[index]
+  link = link_from(candidates, index)
   rises(heights, candidate.start, candidate.end)
     and candidate.low == heights[candidate.start] - floor
     and candidate.high == heights[candidate.end] - floor
-    and can_skip_to(heights, candidates, candidate.link, candidate.start)
-    and if candidate.link is some(link) { link < index and candidate.high <= candidates[link].high }
+    and can_skip_to(heights, candidates, link, candidate.start)
+    and if link is some(earlier) { candidate.high <= candidates[earlier].high }
 }
 
 spec fn are_sound(heights: [Int], floor: Int, candidates: [Candidate]) -> Bool {
