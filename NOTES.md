@@ -9,6 +9,8 @@ None.
 3. No streak is missed or cut short: the answer is the slow method's, which takes the best stretch,
    the shortest on ties, and repeats on either side.
 4. If any item scores above zero, a best stretch of the whole sequence is among the streaks.
-5. A total never wraps around, and a sequence is refused only if a total is too large to return.
+5. A total or a position never wraps around, and a sequence is refused only if one of them is too
+   large to return.
 6. Feeding items in gradually gives the same streaks as passing them all at once.
 7. Time and memory are linear in the number of items, whatever their scores.
+8. No call panics or loops forever.

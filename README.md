@@ -57,7 +57,7 @@ demo/main.stet is a longer example, which also picks an article out of a page's 
 
 ## Overflow
 
-A score can be any Int. If a streak's total would exceed the largest Int, `find` or `push` fails with `Overflow { position }`, which names the item that made it too large. Losses never overflow, however many there are. A `push` that fails leaves the Finder as it was.
+A score can be any Int. If a streak's total would exceed the largest Int, `find` or `push` fails with `Overflow { position }`, which names the item that made it too large. Losses never overflow, however many there are. A Finder also fails that way once it has accepted 2^56 scores, since a position can't be any larger. A `push` that fails leaves the Finder as it was.
 
 ## What's proved
 
@@ -67,7 +67,7 @@ For every sequence of scores (proved.stet, and the claims in streaks.stet):
 - If any item scores above zero, a best stretch of the whole sequence is among them.
 - They're exactly what the slow method gives: take the best stretch, the shortest on ties, and repeat on either side (slow_method.stet).
 - A Finder gives that answer too, no matter when its streaks are taken. If they're taken while the running total is at its lowest, none is held back.
-- `find` and `push` fail exactly when some stretch totals more than an Int can hold, and a `push` that fails changes nothing.
+- `find` and `push` fail exactly when some stretch totals more than an Int can hold, or a Finder has counted 2^56 scores. A `push` that fails changes nothing.
 - `find` always ends and never panics, unless memory runs out.
 
 The proofs of `find` are checked for Int items that are their own scores.

@@ -5,18 +5,23 @@
 
 pub module
 
-must only panic explicitly
+must not panic
+must terminate
 
 part answer, proofs/finder, proofs/links
 
 // A maximal high-scoring stretch. Its items are items[start..end], so end is one past the last.
 pub data Streak { start: Size, end: Size, total: Int }
 
-// A stretch whose last item is at this position totals more than an Int can hold.
+// A stretch whose last item is at this position totals more than an Int can hold. Or else this is
+// the largest Size, and a Finder can't count any further.
 pub data Overflow { position: Size }
 
 Overflow is Shown {
-  fn text(self) -> Text { "the total of a streak overflows at item {@position}" }
+  fn text(self) -> Text {
+    what = if @position == Size.largest() { "the count of items" } else { "the total of a streak" }
+    "{what} overflows at item {@position}"
+  }
 }
 
 // Returns every streak, in order. It calls score once for each item, from first to last.
@@ -94,7 +99,9 @@ pub fn Finder.new() -> Finder {
 // Adds the next item's score. A score that's refused changes nothing.
 pub fn Finder.push(edit self, score: Int) fails Overflow {
   claim if succeeds { @scores == old @scores + [score] and @taken == old @taken }
-  claim fails == overflows_at(heights_of(old @scores + [score]), old @position + 1)
+  claim fails
+    == (overflows_at(heights_of(old @scores + [score]), old @position + 1)
+      or old @position == Size.largest())
   claim if fails { identical(self, old self) }
 
   spec heights = heights_of(@scores)
@@ -104,7 +111,7 @@ pub fn Finder.push(edit self, score: Int) fails Overflow {
   proof still_sound(heights, next, floor, @candidates)
 
   level = @level.checked_add(score) else fail Overflow { position: @position }
-  @position += 1
+  @position = Size.of(@position + 1) else fail Overflow { position: @position }
   @scores = proof_only(@scores + [score])
   if score > 0 {
     add_gain(edit @candidates, @position, @level, level, @scores)

@@ -99,6 +99,16 @@ test "a finder carries on as if a refused score had never come" {
   expect finder.finish() == [Streak { start: 0, end: 2, total: most }]
 }
 
+test "a finder that can't count any further refuses a score, and keeps its streaks" {
+  // Real pushes would take years to get this far.
+  last = Size.largest() - 1
+  var finder = Finder { ..Finder.new(), position: last }
+  finder.push(3)
+  expect finder.push(each(-3, 0, 1)) fails Overflow { position: last + 1 }
+  expect finder.finish() == [Streak { start: last, end: last + 1, total: 3 }]
+  expect "{Overflow { position: last + 1 }}" == "the count of items overflows at item {last + 1}"
+}
+
 test "a finder keeps nothing of the streaks that it has handed over" {
   var finder = Finder.new()
   for _ in 0..1000 {
