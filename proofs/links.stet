@@ -22,7 +22,7 @@ spec fn is_descent(heights: [Int], from: Int, to: Int) -> Bool {
 spec fn is_sound(heights: [Int], floor: Int, candidates: [Candidate], index: Int) -> Bool {
   if not (0 <= index < candidates.size) { return false }
   candidate = candidates[index]
-  link = link_from(candidates, index)
+  link = Size.of(index - candidate.back)
   rises(heights, candidate.start, candidate.end)
     and candidate.low == heights[candidate.start] - floor
     and candidate.high == heights[candidate.end] - floor
