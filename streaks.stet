@@ -31,6 +31,11 @@ pub fn find<T>(items: [T], score: fn(T) -> Int) -> List<Streak> fails Overflow {
   claim if succeeds { is_answer(heights, result) }
   claim fails == any end in 0..heights.size { overflows_at(heights, end) }
 
+  // This doesn't mention score, so it holds even if that has effects.
+  claim if succeeds {
+    result.all(streak => streak.start < streak.end <= items.size)
+  }
+
   var finder = Finder.new()
   for at, item in items {
     invariant finder.scores == items[..at].map(score) and finder.taken == []
@@ -158,21 +163,23 @@ fn add_gain(
   after: Level,
   scores: ProofOnly<List<Int>>,
 ) {
-  spec heights = heights_of(scores)
-  spec floor = heights[end - 1] - before
-
   require end > 0
-  proved require scores.size == end and before < after
-  proved require after == heights[end] - floor
-  proved require are_sound(heights, floor, candidates)
-  proved require can_skip_to(heights, candidates, last_index(candidates), end - 1)
+
+  spec heights = heights_of(scores)
+  spec floor = heights[scores.size] - after
+
+  // This is a condition, and not a `proved require`, because with one of those a user's program
+  // can't prove its guards from this package's claims (test/user.sh).
+  spec is_next = end == scores.size
+    and before < after
+    and before == heights[end - 1] - floor
+    and are_sound(heights, floor, old candidates)
+    and can_skip_to(heights, old candidates, last_index(old candidates), end - 1)
 
   // The new candidate comes last, and starts where the first one that it replaces did.
-  claim are_sound(heights, floor, candidates)
   claim 1 <= candidates.size <= old candidates.size + 1
   claim candidates[..candidates.size - 1] == (old candidates)[..candidates.size - 1]
   claim candidates[candidates.size - 1].end == end
-  claim is_longest_rise(heights, candidates[candidates.size - 1].start, end)
   claim candidates[candidates.size - 1].start
     == if candidates.size <= old candidates.size {
       (old candidates)[candidates.size - 1].start
@@ -180,14 +187,19 @@ fn add_gain(
       end - 1
     }
 
+  claim if is_next { are_sound(heights, floor, candidates) }
+  claim if is_next {
+    is_longest_rise(heights, candidates[candidates.size - 1].start, end)
+  }
+
   var start = end - 1, low = before, kept = candidates.size
   var link = last_index(candidates)
 
   // The new candidate's link skips all that this loop passes, so no later search visits them again.
   // That's what keeps the time linear.
   while link is some(index) {
-    invariant rises(heights, start, end) and low == heights[start] - floor
-    invariant can_skip_to(heights, candidates, link, start)
+    invariant if is_next { rises(heights, start, end) and low == heights[start] - floor }
+    invariant if is_next { can_skip_to(heights, candidates, link, start) }
     invariant 0 <= kept <= candidates.size and if link is some(next) { next < kept }
     decreases if link is some(next) { next + 1 } else { 0 }
 

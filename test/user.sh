@@ -1,0 +1,27 @@
+#!/bin/sh
+# Adds the package to a new project, and checks what its user is told and can prove. A proof that
+# passes here in the package can still fail there.
+set -eu
+
+package=$PWD
+project=$(mktemp -d)
+trap 'rm -rf "$project"' EXIT
+cd "$project"
+
+complain() {
+  echo "$1"
+  cat said.txt
+  exit 1
+}
+
+stet new . tool empty > /dev/null
+stet add "$package" local/streaks > said.txt 2>&1 || complain "The package can't be added:"
+if grep -q -e guard -e panic -e terminate said.txt; then complain "A new user gets a warning:"; fi
+
+cp "$package/test/user/careful.txt" src/main.stet
+stet prove > said.txt 2>&1 || complain "A careful caller can't be proved:"
+
+# This shows that the proof above does look at the caller's indexes.
+sed 's/streak\.end - 1/streak.end/' "$package/test/user/careful.txt" > src/main.stet
+if stet prove > said.txt 2>&1; then complain "An index past the end was accepted:"; fi
+grep -q "Can't prove .streak.end < words.size" said.txt || complain "It failed for another reason:"

@@ -1,0 +1,47 @@
+// The main.stet of a user who rules out every panic. test/user.sh proves it in a project of its own.
+import local/streaks { Finder }
+
+must not panic
+must terminate
+
+data Word { text: Text, weight: Int }
+
+fn print_gc_rich_regions(dna: [u8]) {
+  for streak in streaks.find(dna, base => if base is 'G' | 'C' { 2 } else { -3 }) {
+    Console.print(dna[streak.start..streak.end].utf8_lossy())
+  }
+}
+
+// The score function uses a port.
+fn print_first_and_last(words: [Word]) {
+  found = streaks.find(words, word => {
+    Log.line("scoring {word.text}")
+    word.weight
+  })
+
+  for streak in found { Console.print("{words[streak.start].text} {words[streak.end - 1].text}") }
+}
+
+// The score function edits a variable.
+fn print_rallies(prices: [Int]) {
+  var previous = 0
+  found = streaks.find(prices, price => if price > replace(edit previous, price) { 1 } else { -1 })
+  for streak in found { Console.print("{prices[streak.start..streak.end]}") }
+}
+
+fn print_gradually(scores: [Int]) {
+  var finder = Finder.new()
+  for score in scores {
+    finder.push(score)
+    for streak in finder.take_settled() { Console.print("{scores[streak.start..streak.end]}") }
+  }
+
+  for streak in finder.finish() { Console.print("{scores[streak.start..streak.end]}") }
+}
+
+fn main() {
+  print_gc_rich_regions("ATGCGAGCTTATCC")
+  print_first_and_last([Word { text: "heron", weight: 2 }])
+  print_rallies([3, 5, 4, 6])
+  print_gradually([4, -5, 3])
+}
