@@ -56,6 +56,10 @@ pub spec fn overflows_at(heights: [Int], end: Int) -> Bool {
     and any start in 0..end { heights[end] - heights[start] > Int.max_value() }
 }
 
+pub spec fn first_overflows_at(heights: [Int], end: Int) -> Bool {
+  overflows_at(heights, end) and every earlier in 0..end { not overflows_at(heights, earlier) }
+}
+
 // Whether the running total has never been lower than at this point.
 pub spec fn is_lowest(heights: [Int], point: Int) -> Bool {
   0 <= point < heights.size and every at in 0..point { heights[point] <= heights[at] }

@@ -1,7 +1,7 @@
 // The package's promises, put in plain sums of the scores, and proved of real calls. This file is
 // only here for its proofs, and the package's users can't import it.
 import ./slow_method { agrees_with_slow_method, as_stretches, best_stretch, slow_method, stretch }
-import ./streaks { Finder, Streak, heights_of, is_answer, overflows_at }
+import ./streaks { Finder, Overflow, Streak, heights_of, is_answer, overflows_at }
 
 // Scoring each number as itself covers every sequence that a score function could give.
 pub fn find_in_scores(scores: [Int]) -> List<Streak> {
@@ -29,8 +29,19 @@ pub fn find_in_scores(scores: [Int]) -> List<Streak> {
   // It fails only if there's a total that it couldn't return.
   claim succeeds == is_unbeaten(scores, Int.max_value())
 
+  // It names the first item at which such a stretch ends.
+  claim if fails Overflow(overflow) {
+    at = overflow.position
+    at < scores.size
+      and (any start in 0..at + 1 { scores[start..at + 1].sum() > Int.max_value() })
+      and every end in 0..at + 1 {
+        every start in 0..end { scores[start..end].sum() <= Int.max_value() }
+      }
+  }
+
   prove scores.map(score => score) == scores
   proof overflow_is_a_large_sum(scores)
+  proof totals_are_climbs(scores)
   found = streaks.find(scores, score => score)
   proof agrees_with_slow_method(scores, found)
   proof all_are_high_scoring(scores, found)

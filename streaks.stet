@@ -30,6 +30,7 @@ pub fn find<T>(items: [T], score: fn(T) -> Int) -> List<Streak> fails Overflow {
 
   claim if succeeds { is_answer(heights, result) }
   claim fails == any end in 0..heights.size { overflows_at(heights, end) }
+  claim if fails Overflow(overflow) { first_overflows_at(heights, overflow.position + 1) }
 
   // This doesn't mention score, so it holds even if that has effects.
   claim if succeeds {
@@ -108,6 +109,7 @@ pub fn Finder.push(edit self, score: Int) fails Overflow {
     == (overflows_at(heights_of(old @scores + [score]), old @position + 1)
       or old @position == Size.largest())
   claim if fails { identical(self, old self) }
+  claim if fails Overflow(overflow) { overflow.position == old @position }
 
   spec heights = heights_of(@scores)
   spec floor = heights[@position] - @level

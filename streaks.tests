@@ -55,6 +55,16 @@ test "a total that's too large is refused, at the item that makes it so" {
   expect "{Overflow { position: 3 }}" == "the total of a streak overflows at item 3"
 }
 
+test "nothing is scored after the item that overflows" {
+  var seen = List<Int>()
+  expect find([most, 1, 2], item => {
+    seen.push(item)
+    item
+  }) fails Overflow { position: 1 }
+
+  expect seen == [most, 1]
+}
+
 test "losses never overflow" {
   expect found([least, least, 5, least, least]) == [(2, 3, 5)]
   expect found([most, least, most, -most, most]) == [(0, 1, most), (2, 3, most), (4, 5, most)]
