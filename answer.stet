@@ -64,3 +64,15 @@ pub spec fn first_overflows_at(heights: [Int], end: Int) -> Bool {
 pub spec fn is_lowest(heights: [Int], point: Int) -> Bool {
   0 <= point < heights.size and every at in 0..point { heights[point] <= heights[at] }
 }
+
+// The last point at which the running total was at its lowest.
+pub spec fn last_lowest(heights: [Int]) -> Int {
+  require heights.size > 0
+  claim is_lowest(heights, result)
+  claim every at in result + 1..heights.size { heights[result] < heights[at] }
+
+  last = heights.size - 1
+  if last == 0 { return 0 }
+  earlier = last_lowest(heights[..last])
+  if heights[last] <= heights[earlier] { last } else { earlier }
+}

@@ -1,7 +1,9 @@
 // The package's promises, put in plain sums of the scores, and proved of real calls. This file is
 // only here for its proofs, and the package's users can't import it.
 import ./slow_method { agrees_with_slow_method, as_stretches, best_stretch, slow_method, stretch }
-import ./streaks { Finder, Overflow, Streak, heights_of, is_answer, overflows_at }
+import ./streaks {
+  Finder, Overflow, Streak, covers, heights_of, is_answer, last_lowest, overflows_at, rises,
+}
 
 // Scoring each number as itself covers every sequence that a score function could give.
 pub fn find_in_scores(scores: [Int]) -> List<Streak> {
@@ -90,6 +92,58 @@ pub fn feed_gradually(steps: [Step]) -> (List<Int>, List<Streak>) {
   found.append(finder.finish())
   proof agrees_with_slow_method(accepted, found)
   (accepted, found)
+}
+
+// take_settled holds back only what a later score can change. This returns the streaks that it held
+// back, and what there is in their place after one more gain.
+pub fn gain_after_taking(take finder: Finder, gain: Int) -> (List<Streak>, List<Streak>) {
+  // A gain that's as large as the best stretch so far absorbs them all.
+  claim if succeeds and is_unbeaten(old finder.scores, gain) {
+    every held in result.0 {
+      any streak in result.1 { streak.start <= held.start and held.end < streak.end }
+    }
+  }
+
+  spec scores = finder.scores
+  _ = finder.take_settled()
+  spec taken = finder.taken
+  held = (copy finder).finish()
+  finder.push(gain)
+  after = finder.finish()
+  proof if is_unbeaten(scores, gain) { gain_absorbs(scores, gain, taken, held, after) }
+  (held, after)
+}
+
+proof fn gain_absorbs(scores: [Int], gain: Int, taken: [Streak], held: [Streak], after: [Streak]) {
+  spec heights = heights_of(scores)
+  spec lowest = last_lowest(heights)
+
+  require is_unbeaten(scores, gain), is_answer(heights[..lowest + 1], taken)
+  require is_answer(heights, taken + held), is_answer(heights_of(scores + [gain]), taken + after)
+
+  claim every each in held {
+    any streak in after { streak.start <= each.start and each.end < streak.end }
+  }
+
+  if held.size > 0 {
+    totals_are_climbs(scores)
+    prove every index in 0..held.size {
+      lowest <= held[index].start < held[index].end <= scores.size
+    } by {
+      streak = held[index]
+      prove (taken + held)[taken.size + index] == streak
+      prove rises(heights, streak.start, streak.end)
+      if streak.end <= lowest {
+        prove rises(heights[..lowest + 1], streak.start, streak.end)
+        prove covers(taken, streak.start, streak.end)
+      }
+    }
+
+    prove heights_of(scores + [gain]) == heights + [heights[scores.size] + gain]
+    prove rises(heights_of(scores + [gain]), lowest, scores.size + 1)
+    prove covers(taken + after, lowest, scores.size + 1)
+    prove covers(after, lowest, scores.size + 1)
+  }
 }
 
 proof fn all_are_high_scoring(scores: [Int], found: [Streak]) {

@@ -71,6 +71,7 @@ pub type Finder {
   claim (@level == 0) == @candidates.is_empty()
   claim is_ready(heights_of(@scores), @level, @candidates)
   claim is_answer(heights_of(@scores), streaks_so_far(@taken, @settled, @candidates))
+  claim lie_either_side(last_lowest(heights_of(@scores)), @taken + @settled, @candidates)
 
 type Level = Int where it >= 0
 
@@ -140,8 +141,13 @@ pub fn Finder.push(edit self, score: Int) fails Overflow {
 // Removes and returns the streaks that have settled, in order. A streak settles once the running
 // total falls back to its lowest point, since no later score can change it then.
 pub fn Finder.take_settled(edit self) -> List<Streak> {
+  spec heights = heights_of(old @scores)
+
   claim @taken == old @taken + result and @scores == old @scores
-  claim if is_lowest(heights_of(@scores), @position) { is_answer(heights_of(@scores), @taken) }
+  claim if is_lowest(heights, @position) { is_answer(heights, @taken) }
+
+  // It has now handed over every streak up to the last lowest point, and none after it.
+  claim is_answer(heights[..last_lowest(heights) + 1], @taken)
 
   @taken = proof_only(@taken + @settled)
   replace(edit @settled, [])

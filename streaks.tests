@@ -84,6 +84,13 @@ test "a streak is handed over once, as soon as no later score can change it" {
   expect finder.finish() == [Streak { start: 5, end: 6, total: 9 }]
 }
 
+test "a streak that has settled is handed over while a later one is still open" {
+  var finder = Finder.new()
+  for score in [4, -5, 3] { finder.push(score) }
+  expect finder.take_settled() == [Streak { start: 0, end: 1, total: 4 }]
+  expect finder.finish() == [Streak { start: 2, end: 3, total: 3 }]
+}
+
 type Step = push(i8) | take_settled
 
 test "taking streaks along the way doesn't change them" (steps: List<Step>) {

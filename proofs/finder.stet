@@ -20,6 +20,11 @@ spec fn is_floor(heights: [Int], floor: Int) -> Bool {
   heights.has(floor) and every height in heights { floor <= height }
 }
 
+spec fn lie_either_side(point: Int, settled: [Streak], candidates: [Candidate]) -> Bool {
+  (every streak in settled { streak.end <= point })
+    and every candidate in candidates { point <= candidate.start }
+}
+
 proof fn still_sound(heights: [Int], next: Int, floor: Int, candidates: [Candidate]) {
   require are_sound(heights, floor, candidates)
   claim are_sound(heights + [next], floor, candidates)

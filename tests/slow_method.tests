@@ -1,6 +1,6 @@
 // Compares the package with the slow method, which is written from SPEC.md's words alone.
 import random
-import streaks { Overflow, Streak }
+import streaks { Finder, Overflow, Streak }
 
 // Its total is wider than an Int, so that the slow method never overflows.
 data Stretch { start: Size, end: Size, total: i128 }
@@ -66,5 +66,30 @@ test "scores of any size" (scores: List<Int>) {
     expect streaks.find(scores, score => score) fails Overflow(e) and e.position == size - 1
   } else {
     expect_agreement(scores)
+  }
+}
+
+// The streaks that a huge gain would leave as they are, and so any other score too.
+fn final_streaks(scores: [Int]) -> List<Stretch> {
+  later = slow_method(scores + [1_000_000], 0, scores.size + 1)
+  slow_method(scores, 0, scores.size).filter(stretch => later.has(stretch))
+}
+
+type Score = Int where -4 <= it <= 3
+type Step = push(Score) | take_settled
+
+test "take_settled has handed over just the streaks that are final" (steps: List<Step>) {
+  var finder = Finder.new(), scores = List<Int>(), taken = List<Streak>()
+  for step in steps + [:take_settled] {
+    match step {
+      :push(score) => {
+        finder.push(score)
+        scores.push(score)
+      }
+      :take_settled => {
+        taken.append(finder.take_settled())
+        expect widened(taken) == final_streaks(scores)
+      }
+    }
   }
 }
