@@ -8,7 +8,9 @@ pub module
 must not panic
 must terminate
 
-part answer, proofs/finder, proofs/links
+part answer, proofs/finder, proofs/links, proofs/steps
+
+import cost
 
 // A maximal high-scoring stretch. Its items are items[start..end], so end is one past the last.
 pub data Streak { start: Size, end: Size, total: Int }
@@ -37,8 +39,12 @@ pub fn find<T>(items: [T], score: fn(T) -> Int) -> List<Streak> fails Overflow {
     result.all(streak => streak.start < streak.end <= items.size)
   }
 
+  // This leaves no steps for score, so it only holds of one that doesn't loop or copy.
+  claim cost.steps() <= 4 * items.size
+
   var finder = Finder.new()
   for at, item in items {
+    invariant cost.steps() + finder.credit() <= 4 * at
     invariant finder.scores == items[..at].map(score) and finder.taken == []
     invariant every end in 0..at + 1 { not overflows_at(heights, end) }
 
@@ -92,6 +98,7 @@ type Candidate {
 
 pub fn Finder.new() -> Finder {
   claim result.scores == [] and result.taken == []
+  claim result.credit() == 0
 
   Finder {
     position: 0,
@@ -110,6 +117,7 @@ pub fn Finder.push(edit self, score: Int) fails Overflow {
     == (overflows_at(heights_of(old @scores + [score]), old @position + 1)
       or old @position == Size.largest())
   claim if fails { identical(self, old self) }
+  claim cost.steps() + @credit() <= (old self).credit() + 3
   claim if fails Overflow(overflow) { overflow.position == old @position }
 
   spec heights = heights_of(@scores)
@@ -148,6 +156,7 @@ pub fn Finder.take_settled(edit self) -> List<Streak> {
 
   // It has now handed over every streak up to the last lowest point, and none after it.
   claim is_answer(heights[..last_lowest(heights) + 1], @taken)
+  claim cost.steps() + @credit() <= (old self).credit()
 
   @taken = proof_only(@taken + @settled)
   replace(edit @settled, [])
@@ -156,6 +165,7 @@ pub fn Finder.take_settled(edit self) -> List<Streak> {
 // Ends the sequence, and returns every streak that hasn't been taken yet, in order.
 pub fn Finder.finish(take self) -> List<Streak> {
   claim is_answer(heights_of(old @scores), old @taken + result)
+  claim cost.steps() <= (old self).credit()
 
   var candidates = take @candidates, streaks = take @settled
   settle(edit candidates, edit streaks)
@@ -200,6 +210,8 @@ fn add_gain(
     is_longest_rise(heights, candidates[candidates.size - 1].start, end)
   }
 
+  claim cost.steps() + credit_of(candidates) <= credit_of(old candidates) + 3
+
   var start = end - 1, low = before, kept = candidates.size
   var link = last_index(candidates)
 
@@ -209,6 +221,8 @@ fn add_gain(
     invariant if is_next { rises(heights, start, end) and low == heights[start] - floor }
     invariant if is_next { can_skip_to(heights, candidates, link, start) }
     invariant 0 <= kept <= candidates.size and if link is some(next) { next < kept }
+    invariant cost.steps() + chain_size(candidates, link else -1)
+      <= chain_size(candidates, candidates.size - 1)
     decreases if link is some(next) { next + 1 } else { 0 }
 
     earlier = candidates[index]
@@ -222,6 +236,7 @@ fn add_gain(
 
   candidates.truncate(kept)
   candidates.push(Candidate { start, end, low, high: after, back: kept - (link else -1) })
+  proof same_chain(old candidates, candidates, link else -1)
 }
 
 // The index that a candidate's back link leads to.
@@ -236,6 +251,8 @@ fn last_index(candidates: [Candidate]) -> Size? { Size.of(candidates.size - 1) }
 fn settle(edit candidates: List<Candidate>, edit settled: List<Streak>) {
   claim candidates == []
     and settled == old settled + (old candidates).map(candidate => candidate.streak())
+
+  claim cost.steps() <= old candidates.size
 
   for candidate in candidates { settled.push(candidate.streak()) }
   candidates.clear()

@@ -1,5 +1,5 @@
 // The main.stet of a user who rules out every panic. test/user.sh proves it in a project of its own.
-import local/streaks { Finder }
+import local/streaks { Finder, Streak }
 
 must not panic
 must terminate
@@ -29,6 +29,17 @@ fn print_rallies(prices: [Int]) {
   for streak in found { Console.print("{prices[streak.start..streak.end]}") }
 }
 
+// The score function has a loop, so find's limit on steps doesn't hold. Its other claims still do.
+fn vowel_rich_runs(words: [Word]) -> List<Streak> {
+  claim if succeeds {
+    every streak in result { streak.total > 0 }
+  }
+
+  found = streaks.find(words, word => word.text.bytes.count(byte => byte is 'a' | 'e') - 1)
+  for streak in found { Console.print(words[streak.start].text) }
+  found
+}
+
 fn print_gradually(scores: [Int]) {
   var finder = Finder.new()
   for score in scores {
@@ -43,5 +54,6 @@ fn main() {
   print_gc_rich_regions("ATGCGAGCTTATCC")
   print_first_and_last([Word { text: "heron", weight: 2 }])
   print_rallies([3, 5, 4, 6])
+  _ = vowel_rich_runs([Word { text: "eager", weight: 0 }])
   print_gradually([4, -5, 3])
 }
