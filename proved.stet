@@ -11,6 +11,7 @@ pub fn find_in_scores(scores: [Int]) -> List<Streak> {
   claim never panics
   claim terminates
   claim cost.steps() <= 4 * scores.size
+  claim cost.memory() <= 400 * scores.size + 1000
 
   // They come in order, and never overlap.
   claim if succeeds {
@@ -96,9 +97,10 @@ pub fn feed_gradually(steps: [Step]) -> (List<Int>, List<Streak>) {
   (accepted, found)
 }
 
-// However the scores are fed in and the streaks taken, a Finder's work is linear in the calls.
+// However the scores are fed in and the streaks taken, a Finder's time and memory are linear.
 pub fn feed_and_discard(steps: [Step]) {
   claim cost.steps() <= 4 * steps.size
+  claim cost.memory() <= 400 * steps.size + 1000
 
   var finder = Finder.new()
   for at, step in steps {

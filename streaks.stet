@@ -78,6 +78,7 @@ pub type Finder {
   claim is_ready(heights_of(@scores), @level, @candidates)
   claim is_answer(heights_of(@scores), streaks_so_far(@taken, @settled, @candidates))
   claim lie_either_side(last_lowest(heights_of(@scores)), @taken + @settled, @candidates)
+  claim @candidates.size <= @position - last_lowest(heights_of(@scores))
 
 type Level = Int where it >= 0
 
@@ -156,6 +157,9 @@ pub fn Finder.take_settled(edit self) -> List<Streak> {
 
   // It has now handed over every streak up to the last lowest point, and none after it.
   claim is_answer(heights[..last_lowest(heights) + 1], @taken)
+
+  // It keeps at most one record for each score since that point.
+  claim @settled.size + @candidates.size <= @position - last_lowest(heights)
   claim cost.steps() + @credit() <= (old self).credit()
 
   @taken = proof_only(@taken + @settled)
