@@ -1,21 +1,59 @@
-// Runs large sequences through a built program, and prints how long each took. The first argument,
-// if there is one, is how many items to use.
+// Runs large sequences through a built program, under limits on time and memory, and prints how
+// long each took. The first argument, if there is one, is how many items to use.
 import random
-import streaks { Streak }
+import streaks { Finder, Streak }
+import tasks
 
 data WrongAnswer { shape: Text }
+data OverLimit { shape: Text, report: Text }
 
-fn timed_find(shape: Str, scores: [Int]) -> List<Streak> {
+// An item takes about 10 ns, so this leaves room for a slow machine. A quadratic search of the
+// usual four million items would take hours.
+const time_per_item = 2us
+const bytes_per_item = 400
+const small_memory = 1 << 20
+
+// Fails if work takes more than linear time, or more memory than this.
+fn run_limited<E: Copy>(
+  shape: Str,
+  size: Int,
+  memory: Int,
+  work: concurrent fn() -> List<Streak> fails E,
+) -> List<Streak> {
+  limits = tasks.Limits { cpu: :total(time_per_item * size + 1s), memory }
   start = Clock.monotonic()
-  found = streaks.find(scores, score => score)
-  elapsed = Clock.monotonic() - start
-  Console.print("{shape}: {found.size} streaks in {scores.size} items, in {elapsed}")
+  found = tasks.isolated(limits: limits, () => work()) catch tasks.StopReport(report) {
+    fail OverLimit { shape, report: "{report}" }
+  }
+
+  Console.print("{shape}: {size} items in {Clock.monotonic() - start}")
+  found
+}
+
+fn take_after_every_push(scores: [Int]) -> List<Streak> {
+  var finder = Finder.new(), found = List<Streak>()
+  for score in scores {
+    finder.push(score)
+    found.append(finder.take_settled())
+  }
+
+  found.append(finder.finish())
+  found
+}
+
+// Finds the streaks both at once and gradually, and checks that they're the same.
+fn find_both_ways(shape: Str, scores: [Int]) -> List<Streak> {
+  memory = bytes_per_item * scores.size + small_memory
+  found = run_limited(shape, scores.size, memory, () => streaks.find(scores, score => score))
+  taken =
+    run_limited("{shape}, gradually", scores.size, memory, () => take_after_every_push(scores))
+  if taken != found { fail WrongAnswer { shape } }
   found
 }
 
 // Checks the number of streaks, and the first one's end and total.
 fn check_shape(shape: Str, scores: [Int], count: Int, end: Int, total: Int) {
-  found = timed_find(shape, scores)
+  found = find_both_ways(shape, scores)
   if found.size != count or found[0] != (Streak { start: 0, end, total }) {
     fail WrongAnswer { shape }
   }
@@ -35,12 +73,40 @@ fn funnel(pairs: Int) -> List<Int> {
 fn check_random(size: Int) {
   var rng = random.new(1999)
   scores = List.filled_by(size, _ => rng.below(21) - 11)
-  found = timed_find("random", scores)
+  found = find_both_ways("random", scores)
   gains_found = found.sum(streak => scores[streak.start..streak.end].count(score => score > 0))
   if gains_found != scores.count(score => score > 0)
       or found.any(streak => streak.total != scores[streak.start..streak.end].sum()) {
     fail WrongAnswer { shape: "random" }
   }
+}
+
+// Pushes 3, -2, 1, -3 over and over, and takes the streaks just after each 3, while that one is
+// still open. It checks and drops those, and returns the ones that are left at the end.
+fn stream(rounds: Int) -> List<Streak> {
+  var finder = Finder.new()
+  for round in 0..rounds {
+    finder.push(3)
+    settled = finder.take_settled()
+    if settled != (if round == 0 { [] } else { streaks_of_round(round - 1) }) {
+      fail WrongAnswer { shape: "stream" }
+    }
+
+    for score in [-2, 1, -3] { finder.push(score) }
+  }
+
+  finder.finish()
+}
+
+fn streaks_of_round(round: Int) -> List<Streak> {
+  at = 4 * round
+  [Streak { start: at, end: at + 1, total: 3 }, Streak { start: at + 2, end: at + 3, total: 1 }]
+}
+
+// The limit on memory doesn't grow with the stream, and is much less than a byte for each streak.
+fn check_stream(rounds: Int) {
+  left = run_limited("stream", 4 * rounds, small_memory, () => stream(rounds))
+  if left != streaks_of_round(rounds - 1) { fail WrongAnswer { shape: "stream" } }
 }
 
 fn main() {
@@ -52,4 +118,5 @@ fn main() {
   check_shape("funnel", funnel(pairs), pairs, 1, 2 * pairs)
   check_shape("absorbed funnel", funnel(pairs) + [2 * pairs], 1, 2 * pairs + 1, 3 * pairs)
   check_random(size)
+  check_stream(size)
 }
