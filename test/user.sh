@@ -18,6 +18,21 @@ stet new . tool empty > /dev/null
 stet add "$package" local/streaks > said.txt 2>&1 || complain "The package can't be added:"
 if grep -q -e guard -e panic -e terminate said.txt; then complain "A new user gets a warning:"; fi
 
+# Prints the README's nth block in the given language.
+readme_block() {
+  awk -v fence="\`\`\`$1" -v wanted="$2" '
+    /^```/ { inside = ($0 == fence && ++count == wanted); next }
+    inside
+  ' "$package/README.md"
+}
+
+for example in $(seq "$(grep -c '^```stet$' "$package/README.md")"); do
+  readme_block stet "$example" > src/main.stet
+  stet run > printed.txt 2> said.txt || complain "The README's example $example fails:"
+  readme_block text "$example" | diff - printed.txt > said.txt ||
+    complain "The README's example $example prints something else:"
+done
+
 cp "$package/test/user/careful.txt" src/main.stet
 stet prove > said.txt 2>&1 || complain "A careful caller can't be proved:"
 
