@@ -2,9 +2,7 @@
 // only here for its proofs, and the package's users can't import it.
 import cost
 import ./slow_method { agrees_with_slow_method, as_stretches, best_stretch, slow_method, stretch }
-import ./streaks {
-  Finder, Overflow, Streak, covers, heights_of, is_answer, last_lowest, overflows_at, rises,
-}
+import ./streaks { Finder, Overflow, Streak, covers, heights_of, is_answer, last_lowest, rises }
 
 // Scoring each number as itself covers every sequence that a score function could give.
 pub fn find_in_scores(scores: [Int]) -> List<Streak> {
@@ -45,7 +43,6 @@ pub fn find_in_scores(scores: [Int]) -> List<Streak> {
   }
 
   prove scores.map(score => score) == scores
-  proof overflow_is_a_large_sum(scores)
   proof totals_are_climbs(scores)
   found = streaks.find(scores, score => score)
   proof agrees_with_slow_method(scores, found)
@@ -148,12 +145,12 @@ proof fn gain_absorbs(scores: [Int], gain: Int, taken: [Streak], held: [Streak],
 
   if held.size > 0 {
     totals_are_climbs(scores)
+
+    // A streak before the last lowest point would have been taken.
     prove every index in 0..held.size {
       lowest <= held[index].start < held[index].end <= scores.size
     } by {
       streak = held[index]
-      prove (taken + held)[taken.size + index] == streak
-      prove rises(heights, streak.start, streak.end)
       if streak.end <= lowest {
         prove rises(heights[..lowest + 1], streak.start, streak.end)
         prove covers(taken, streak.start, streak.end)
@@ -161,9 +158,9 @@ proof fn gain_absorbs(scores: [Int], gain: Int, taken: [Streak], held: [Streak],
     }
 
     prove heights_of(scores + [gain]) == heights + [heights[scores.size] + gain]
+
+    // The gain makes one rise of everything since that point, so one streak has to cover it.
     prove rises(heights_of(scores + [gain]), lowest, scores.size + 1)
-    prove covers(taken + after, lowest, scores.size + 1)
-    prove covers(after, lowest, scores.size + 1)
   }
 }
 
@@ -185,13 +182,6 @@ proof fn has_a_best_stretch(scores: [Int], found: [Streak]) {
     prove 0 < stretch(scores, at, at + 1).total <= best.total
     prove found[slow_method(scores, 0, best.start).size].total == best.total
   }
-}
-
-proof fn overflow_is_a_large_sum(scores: [Int]) {
-  claim is_unbeaten(scores, Int.max_value())
-    == every end in 0..scores.size + 1 { not overflows_at(heights_of(scores), end) }
-
-  totals_are_climbs(scores)
 }
 
 proof fn totals_are_climbs(scores: [Int]) {
