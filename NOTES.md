@@ -13,4 +13,7 @@ None.
    large to return.
 6. Feeding items in gradually gives the same streaks as passing them all at once.
 7. Time and memory are linear in the number of items, whatever their scores.
-8. No call panics or loops forever.
+8. No call panics or loops forever, and a caller can prove that a streak's items are in range.
+9. `take_settled` hands over every streak up to the running total's last lowest point, and no other.
+   A Finder keeps nothing of those.
+10. An `Overflow` names the first item that can't be accepted, and a refused score changes nothing.

@@ -48,10 +48,10 @@ at the end: 2..5
 | `find(items, score)` | Returns every streak, in order. It scores each item once, from first to last. |
 | `Finder.new()` | Starts an empty sequence. |
 | `finder.push(score)` | Adds the next item's score. `finder.position` counts them. |
-| `finder.take_settled()` | Removes and returns the streaks that no later score can change. Calling it is optional. |
+| `finder.take_settled()` | Removes and returns the streaks that have settled, which no later score can change. Calling it is optional. |
 | `finder.finish()` | Ends the sequence, and returns the streaks that haven't been taken. |
 
-Streaks settle whenever the running total falls back to its lowest point. If it often does, and you take them as you go, a Finder needs little memory however long the sequence is.
+Streaks settle whenever the running total falls back to its lowest point. If you take them as you go, a Finder's memory depends on the longest wait for that, and not on the length of the sequence.
 
 demo/main.stet is a longer example, which also picks an article out of a page's clutter.
 
@@ -66,14 +66,22 @@ For every sequence of scores (proved.stet, and the claims in streaks.stet):
 - The streaks come in order and never overlap. Each has its true total, which is positive, and trimming either end would lower it.
 - If any item scores above zero, a best stretch of the whole sequence is among them.
 - They're exactly what the slow method gives: take the best stretch, the shortest on ties, and repeat on either side (slow_method.stet).
-- A Finder gives that answer too, no matter when its streaks are taken. If they're taken while the running total is at its lowest, none is held back.
-- `find` and `push` fail exactly when some stretch totals more than an Int can hold, or a Finder has counted 2^56 scores. A `push` that fails changes nothing.
-- `find` always ends and never panics, unless memory runs out.
+- A Finder gives that answer too, no matter when its streaks are taken.
+- After `take_settled`, exactly the streaks up to the last lowest point have been handed over. A gain as large as the best stretch so far would absorb all the others, unless it's refused as an overflow.
+- `find` fails exactly when some stretch totals more than an Int can hold, and names the first item at which one ends. `push` fails exactly when its score would end one, or 2^56 scores have been accepted. It then names that score's position, and changes nothing.
+- Every call ends, and none panics. A program under `must not panic` can use the package, and can prove that `items[streak.start..streak.end]` is in range. For a Str, it's still up to you that a streak doesn't cut a character in two.
+- Time is linear: `find` takes at most 4 steps an item, and a Finder 4 for each `push` or `take_settled`, averaged over its life. A step is about one pass of a loop. One `push` can take many.
+- Memory is linear: at most 400 bytes for each item or call, plus 1,000. After `take_settled`, a Finder keeps at most one record for each score since the last lowest point.
 
-The proofs of `find` are checked for Int items that are their own scores.
+Where the proofs stop:
+
+- `find` is proved here for Int items that are their own scores. Your own program's proofs check what they rely on again, for your items and your score function.
+- Your score function's own time, memory and panics aren't covered, and nor is running out of memory.
+- Steps and bytes are counted by Stet's model of a build, which is itself only tested.
 
 ## What's only tested
 
-- Other types of item, that each is scored once and in order, and the position in an `Overflow`.
-- Linear time. test/large.stet runs millions of items, including a shape that takes quadratic time without back links. Random scores took about 11 ns each, both at 10 million and at 100 million, and the slowest shape took about 50 ns.
-- That a Finder keeps nothing of the streaks that it has handed over. Linear memory isn't proved: it holds at most one small record for each gain.
+- That `find` works on other types of item, and scores each one once, in order, stopping at an overflow.
+- Real time and memory. test/large.stet runs 4 million items through `find` and a Finder, in five shapes, including one that takes quadratic time without back links. It fails if a run takes over a second plus 2 µs an item. `find` took 4 to 13 ns an item.
+- That a Finder whose streaks are taken as it goes stays small in bytes. The same script gives one 16 million scores, under a limit of 1 MiB.
+- What a new user sees. test/user.sh adds the package to a new project, expects no warning, runs the examples above, and proves five callers under `must not panic`.

@@ -116,6 +116,15 @@ test "a finder carries on as if a refused score had never come" {
   expect finder.finish() == [Streak { start: 0, end: 2, total: most }]
 }
 
+test "a streak waits for the lowest point, even if only a refused score could change it" {
+  var finder = Finder.new()
+  for score in [most, -1] { finder.push(score) }
+  expect finder.take_settled() == []
+  expect finder.push(2) fails Overflow { position: 2 }
+  finder.push(1 - most)
+  expect finder.take_settled() == [Streak { start: 0, end: 1, total: most }]
+}
+
 test "a finder that can't count any further refuses a score, and keeps its streaks" {
   // Real pushes would take years to get this far.
   last = Size.largest() - 1
