@@ -70,18 +70,18 @@ For every sequence of scores (proved.stet, and the claims in streaks.stet):
 - After `take_settled`, exactly the streaks up to the last lowest point have been handed over. A gain as large as the best stretch so far would absorb all the others, unless it's refused as an overflow.
 - `find` fails exactly when some stretch totals more than an Int can hold, and names the first item at which one ends. `push` fails exactly when its score would end one, or 2^56 scores have been accepted. It then names that score's position, and changes nothing.
 - Every call ends, and none panics. A program under `must not panic` can use the package, and can prove that `items[streak.start..streak.end]` is in range. For a Str, it's still up to you that a streak doesn't cut a character in two.
-- Time is linear: `find` takes at most 4 steps an item, and a Finder 4 for each `push` or `take_settled`, averaged over its life. A step is about one pass of a loop. One `push` can take many.
-- Memory is linear: at most 400 bytes for each item or call, plus 1,000. After `take_settled`, a Finder keeps at most one record for each score since the last lowest point.
+- The searches along the back links look at no more than two records for each score, all told. One `push` can look at many.
+- A Finder, which `find` also uses, holds at most one record for each score. After `take_settled`, that's at most one for each score since the last lowest point.
 
 Where the proofs stop:
 
 - `find` is proved here for Int items that are their own scores. Your own program's proofs check what they rely on again, for your items and your score function.
 - Your score function's own time, memory and panics aren't covered, and nor is running out of memory.
-- Steps and bytes are counted by Stet's model of a build, which is itself only tested.
+- Those last two count the passes of the search loop and the records in two lists. They wouldn't notice work or memory elsewhere, so linear time and memory as a whole are only tested.
 
 ## What's only tested
 
 - That `find` works on other types of item, and scores each one once, in order, stopping at an overflow.
-- Real time and memory. test/large.stet runs 4 million items through `find` and a Finder, in five shapes, including one that takes quadratic time without back links. It fails if a run takes over a second plus 2 µs an item. `find` took 4 to 13 ns an item.
+- Linear time and memory. test/large.stet runs 4 million items through `find` and a Finder, in five shapes, including one that takes quadratic time without back links. It fails if a run takes over a second plus 2 µs an item, or over 1 MiB plus 400 bytes an item. `find` took 4 to 13 ns an item.
 - That a Finder whose streaks are taken as it goes stays small in bytes. The same script gives one 16 million scores, under a limit of 1 MiB.
 - What a new user sees. test/user.sh adds the package to a new project, expects no warning, runs the examples above, and proves five callers under `must not panic`.

@@ -1,6 +1,5 @@
 // The package's promises, put in plain sums of the scores, and proved of real calls. This file is
 // only here for its proofs, and the package's users can't import it.
-import cost
 import ./slow_method { agrees_with_slow_method, as_stretches, best_stretch, slow_method, stretch }
 import ./streaks { Finder, Overflow, Streak, covers, heights_of, is_answer, last_lowest, rises }
 
@@ -8,8 +7,6 @@ import ./streaks { Finder, Overflow, Streak, covers, heights_of, is_answer, last
 pub fn find_in_scores(scores: [Int]) -> List<Streak> {
   claim never panics
   claim terminates
-  claim cost.steps() <= 4 * scores.size
-  claim cost.memory() <= 400 * scores.size + 1000
 
   // They come in order, and never overlap.
   claim if succeeds {
@@ -92,24 +89,6 @@ pub fn feed_gradually(steps: [Step]) -> (List<Int>, List<Streak>) {
   found.append(finder.finish())
   proof agrees_with_slow_method(accepted, found)
   (accepted, found)
-}
-
-// However the scores are fed in and the streaks taken, a Finder's time and memory are linear.
-pub fn feed_and_discard(steps: [Step]) {
-  claim cost.steps() <= 4 * steps.size
-  claim cost.memory() <= 400 * steps.size + 1000
-
-  var finder = Finder.new()
-  for at, step in steps {
-    invariant cost.steps() + finder.credit() <= 4 * at
-
-    match step {
-      :push(score) => finder.push(score) catch _ {}
-      :take_settled => _ = finder.take_settled()
-    }
-  }
-
-  _ = finder.finish()
 }
 
 // take_settled holds back only what a later score can change. This returns the streaks that it held

@@ -8,9 +8,7 @@ pub module
 must not panic
 must terminate
 
-part answer, proofs/finder, proofs/links, proofs/steps
-
-import cost
+part answer, proofs/finder, proofs/links
 
 // A maximal high-scoring stretch. Its items are items[start..end], so end is one past the last.
 pub data Streak { start: Size, end: Size, total: Int }
@@ -39,12 +37,8 @@ pub fn find<T>(items: [T], score: fn(T) -> Int) -> List<Streak> fails Overflow {
     result.all(streak => streak.start < streak.end <= items.size)
   }
 
-  // This leaves no steps for score, so it only holds of one that doesn't loop or copy.
-  claim cost.steps() <= 4 * items.size
-
   var finder = Finder.new()
   for at, item in items {
-    invariant cost.steps() + finder.credit() <= 4 * at
     invariant finder.scores == items[..at].map(score) and finder.taken == []
     invariant every end in 0..at + 1 { not overflows_at(heights, end) }
 
@@ -72,6 +66,9 @@ pub type Finder {
   // The scores that it has accepted, and the streaks that take_settled has returned.
   pub readonly scores: ProofOnly<List<Int>>,
   pub readonly taken: ProofOnly<List<Streak>>,
+
+  // How many candidates all of add_gain's searches have looked at.
+  visits: ProofOnly<Int>,
 }
   claim @position == @scores.size
   claim (@level == 0) == @candidates.is_empty()
@@ -79,6 +76,9 @@ pub type Finder {
   claim is_answer(heights_of(@scores), streaks_so_far(@taken, @settled, @candidates))
   claim lie_either_side(last_lowest(heights_of(@scores)), @taken + @settled, @candidates)
   claim @candidates.size <= @position - last_lowest(heights_of(@scores))
+  // The searches take linear time, and the records take linear memory.
+  claim 0 <= @visits and @visits + whole_chain_size(@candidates) <= 2 * @position
+  claim @taken.size + @settled.size + @candidates.size <= @position
 
 type Level = Int where it >= 0
 
@@ -99,7 +99,6 @@ type Candidate {
 
 pub fn Finder.new() -> Finder {
   claim result.scores == [] and result.taken == []
-  claim result.credit() == 0
 
   Finder {
     position: 0,
@@ -108,6 +107,7 @@ pub fn Finder.new() -> Finder {
     settled: [],
     scores: proof_only([]),
     taken: proof_only([]),
+    visits: proof_only(0),
   }
 }
 
@@ -118,7 +118,6 @@ pub fn Finder.push(edit self, score: Int) fails Overflow {
     == (overflows_at(heights_of(old @scores + [score]), old @position + 1)
       or old @position == Size.largest())
   claim if fails { identical(self, old self) }
-  claim cost.steps() + @credit() <= (old self).credit() + 3
   claim if fails Overflow(overflow) { overflow.position == old @position }
 
   spec heights = heights_of(@scores)
@@ -131,7 +130,8 @@ pub fn Finder.push(edit self, score: Int) fails Overflow {
   @position = Size.of(@position + 1) else fail Overflow { position: @position }
   @scores = proof_only(@scores + [score])
   if score > 0 {
-    add_gain(edit @candidates, @position, @level, level, @scores)
+    visits = add_gain(edit @candidates, @position, @level, level, @scores)
+    @visits = proof_only(@visits + visits)
 
     spec kept = @taken.size + @settled.size + @candidates.size - 1
     spec newest = @candidates[@candidates.size - 1].streak()
@@ -160,7 +160,6 @@ pub fn Finder.take_settled(edit self) -> List<Streak> {
 
   // It keeps at most one record for each score since that point.
   claim @settled.size + @candidates.size <= @position - last_lowest(heights)
-  claim cost.steps() + @credit() <= (old self).credit()
 
   @taken = proof_only(@taken + @settled)
   replace(edit @settled, [])
@@ -169,7 +168,6 @@ pub fn Finder.take_settled(edit self) -> List<Streak> {
 // Ends the sequence, and returns every streak that hasn't been taken yet, in order.
 pub fn Finder.finish(take self) -> List<Streak> {
   claim is_answer(heights_of(old @scores), old @taken + result)
-  claim cost.steps() <= (old self).credit()
 
   var candidates = take @candidates, streaks = take @settled
   settle(edit candidates, edit streaks)
@@ -177,14 +175,15 @@ pub fn Finder.finish(take self) -> List<Streak> {
 }
 
 // Adds the candidate that ends with a gain, which raised the level from before to after. It absorbs
-// each earlier candidate that starts lower and ends lower, along with all that lie between.
+// each earlier candidate that starts lower and ends lower, along with all that lie between. For the
+// proofs, it returns how many candidates it looked at.
 fn add_gain(
   edit candidates: List<Candidate>,
   end: Size,
   before: Level,
   after: Level,
   scores: ProofOnly<List<Int>>,
-) {
+) -> ProofOnly<Int> {
   require end > 0
 
   spec heights = heights_of(scores)
@@ -214,10 +213,11 @@ fn add_gain(
     is_longest_rise(heights, candidates[candidates.size - 1].start, end)
   }
 
-  claim cost.steps() + credit_of(candidates) <= credit_of(old candidates) + 3
+  claim 0 <= result <= whole_chain_size(old candidates) - whole_chain_size(candidates) + 2
 
   var start = end - 1, low = before, kept = candidates.size
   var link = last_index(candidates)
+  spec var visits = 0
 
   // The new candidate's link skips all that this loop passes, so no later search visits them again.
   // That's what keeps the time linear.
@@ -225,10 +225,10 @@ fn add_gain(
     invariant if is_next { rises(heights, start, end) and low == heights[start] - floor }
     invariant if is_next { can_skip_to(heights, candidates, link, start) }
     invariant 0 <= kept <= candidates.size and if link is some(next) { next < kept }
-    invariant cost.steps() + chain_size(candidates, link else -1)
-      <= chain_size(candidates, candidates.size - 1)
+    invariant 0 <= visits <= whole_chain_size(candidates) - chain_size(candidates, link else -1)
     decreases if link is some(next) { next + 1 } else { 0 }
 
+    spec visits += 1
     earlier = candidates[index]
     if earlier.low < low {
       if earlier.high >= after { break }
@@ -241,6 +241,7 @@ fn add_gain(
   candidates.truncate(kept)
   candidates.push(Candidate { start, end, low, high: after, back: kept - (link else -1) })
   proof same_chain(old candidates, candidates, link else -1)
+  proof_only(visits)
 }
 
 // The index that a candidate's back link leads to.
@@ -255,8 +256,6 @@ fn last_index(candidates: [Candidate]) -> Size? { Size.of(candidates.size - 1) }
 fn settle(edit candidates: List<Candidate>, edit settled: List<Streak>) {
   claim candidates == []
     and settled == old settled + (old candidates).map(candidate => candidate.streak())
-
-  claim cost.steps() <= old candidates.size
 
   for candidate in candidates { settled.push(candidate.streak()) }
   candidates.clear()

@@ -38,3 +38,27 @@ spec fn are_sound(heights: [Int], floor: Int, candidates: [Candidate]) -> Bool {
 spec fn is_longest_rise(heights: [Int], start: Int, end: Int) -> Bool {
   rises(heights, start, end) and every earlier in 0..start { not rises(heights, earlier, end) }
 }
+
+// How many candidates the links lead through, starting with the one at index. A search shortens
+// this chain as it goes, and a gain adds only one to it, so a long search has to be a rare one.
+spec fn chain_size(candidates: [Candidate], index: Int) -> Int {
+  decreases index + 1
+  claim 0 <= result <= max(index + 1, 0)
+
+  if not (0 <= index < candidates.size) { return 0 }
+  1 + chain_size(candidates, max(index - candidates[index].back, -1))
+}
+
+spec fn whole_chain_size(candidates: [Candidate]) -> Int {
+  chain_size(candidates, candidates.size - 1)
+}
+
+proof fn same_chain(before: [Candidate], after: [Candidate], index: Int) {
+  require -1 <= index < min(before.size, after.size), before[..index + 1] == after[..index + 1]
+  decreases index + 1
+  claim chain_size(after, index) == chain_size(before, index)
+
+  if index >= 0 {
+    same_chain(before, after, max(index - before[index].back, -1))
+  }
+}

@@ -29,7 +29,7 @@ fn print_rallies(prices: [Int]) {
   for streak in found { Console.print("{prices[streak.start..streak.end]}") }
 }
 
-// The score function has a loop, so find's limit on steps doesn't hold. Its other claims still do.
+// A claim of the user's own rests on the package's, for another type of item.
 fn vowel_rich_runs(words: [Word]) -> List<Streak> {
   claim if succeeds {
     every streak in result { streak.total > 0 }
