@@ -130,10 +130,7 @@ proof fn gain_absorbs(scores: [Int], gain: Int, taken: [Streak], held: [Streak],
       lowest <= held[index].start < held[index].end <= scores.size
     } by {
       streak = held[index]
-      if streak.end <= lowest {
-        prove rises(heights[..lowest + 1], streak.start, streak.end)
-        prove covers(taken, streak.start, streak.end)
-      }
+      if streak.end <= lowest { prove covers(taken, streak.start, streak.end) }
     }
 
     prove heights_of(scores + [gain]) == heights + [heights[scores.size] + gain]

@@ -40,6 +40,8 @@ pub fn find<T>(items: [T], score: fn(T) -> Int) -> List<Streak> fails Overflow {
   var finder = Finder.new()
   for at, item in items {
     invariant finder.scores == items[..at].map(score) and finder.taken == []
+
+    // So if this push fails, it's at the first overflow.
     invariant every end in 0..at + 1 { not overflows_at(heights, end) }
 
     proof heights_of_prefix(items.map(score), at + 1)
@@ -240,7 +242,6 @@ fn add_gain(
 
   candidates.truncate(kept)
   candidates.push(Candidate { start, end, low, high: after, back: kept - (link else -1) })
-  proof same_chain(old candidates, candidates, link else -1)
   proof_only(visits)
 }
 

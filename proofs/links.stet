@@ -52,13 +52,3 @@ spec fn chain_size(candidates: [Candidate], index: Int) -> Int {
 spec fn whole_chain_size(candidates: [Candidate]) -> Int {
   chain_size(candidates, candidates.size - 1)
 }
-
-proof fn same_chain(before: [Candidate], after: [Candidate], index: Int) {
-  require -1 <= index < min(before.size, after.size), before[..index + 1] == after[..index + 1]
-  decreases index + 1
-  claim chain_size(after, index) == chain_size(before, index)
-
-  if index >= 0 {
-    same_chain(before, after, max(index - before[index].back, -1))
-  }
-}
