@@ -77,7 +77,7 @@ Where the proofs stop:
 
 - `find` is proved here for Int items that are their own scores. Your own program's proofs check what they rely on again, for your items and your score function.
 - Your score function's own time, memory and panics aren't covered, and nor is running out of memory.
-- Those last two count the passes of the search loop and the records in two lists. They wouldn't notice work or memory elsewhere, so linear time and memory as a whole are only tested.
+- The claims about searches and records count only the passes of the search loop and the records in two lists. They wouldn't notice work or memory elsewhere, so linear time and memory as a whole are only tested.
 
 ## What's only tested
 
