@@ -82,6 +82,6 @@ Where the proofs stop:
 ## What's only tested
 
 - That `find` works on other types of item, and scores each one once, in order, stopping at an overflow.
-- Linear time and memory. test/large.stet runs 4 million items through `find` and a Finder, in five shapes, including one that takes quadratic time without back links. It fails if a run takes over a second plus 2 µs an item, or over 1 MiB plus 400 bytes an item. `find` took 4 to 13 ns an item.
+- Linear time and memory. test/large.stet runs 4 million items through `find` and a Finder, in six shapes, including one that takes quadratic time without back links, and one full of zeros and ties. It fails if a run takes over a second plus 2 µs an item, or over 1 MiB plus 400 bytes an item. `find` took 4 to 13 ns an item.
 - That a Finder whose streaks are taken as it goes stays small in bytes. The same script gives one 16 million scores, under a limit of 1 MiB.
 - What a new user sees. test/user.sh adds the package to a new project, expects no warning, runs the examples above, and proves five callers under `must not panic`.

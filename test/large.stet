@@ -70,6 +70,11 @@ fn funnel(pairs: Int) -> List<Int> {
   List.filled_by(2 * pairs, at => if at % 2 == 0 { 2 * pairs - at } else { at - 2 * pairs })
 }
 
+// Zeros and equal gains at the bottom of a funnel, where every push has a long chain behind it.
+fn funnel_then_ties(rounds: Int) -> List<Int> {
+  funnel(rounds) + List.filled_by(4 * rounds, at => [0, 1, 0, -1][at % 4])
+}
+
 fn check_random(size: Int) {
   var rng = random.new(1999)
   scores = List.filled_by(size, _ => rng.below(21) - 11)
@@ -112,11 +117,13 @@ fn check_stream(rounds: Int) {
 fn main() {
   size = if Env.args() is [count] { count.to_int() else panic("not a number") } else { 4_000_000 }
   pairs = size / 2
+  rounds = size / 6
 
   check_shape("gains", List.filled(size, 1), 1, size, size)
   check_shape("staircase", staircase(pairs), pairs, 1, 2 * pairs)
   check_shape("funnel", funnel(pairs), pairs, 1, 2 * pairs)
   check_shape("absorbed funnel", funnel(pairs) + [2 * pairs], 1, 2 * pairs + 1, 3 * pairs)
+  check_shape("ties", funnel_then_ties(rounds), 2 * rounds, 1, 2 * rounds)
   check_random(size)
   check_stream(size)
 }
