@@ -217,6 +217,9 @@ fn add_gain(
 
   claim 0 <= result <= whole_chain_size(old candidates) - whole_chain_size(candidates) + 2
 
+  // The count is kept by hand, so this says that it takes in each candidate that left the chain.
+  claim result >= whole_chain_size(old candidates) - whole_chain_size(candidates) + 1
+
   var start = end - 1, low = before, kept = candidates.size
   var link = last_index(candidates)
   spec var visits = 0
@@ -227,7 +230,7 @@ fn add_gain(
     invariant if is_next { rises(heights, start, end) and low == heights[start] - floor }
     invariant if is_next { can_skip_to(heights, candidates, link, start) }
     invariant 0 <= kept <= candidates.size and if link is some(next) { next < kept }
-    invariant 0 <= visits <= whole_chain_size(candidates) - chain_size(candidates, link else -1)
+    invariant 0 <= visits == whole_chain_size(candidates) - chain_size(candidates, link else -1)
     decreases if link is some(next) { next + 1 } else { 0 }
 
     spec visits += 1
