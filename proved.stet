@@ -94,6 +94,17 @@ pub fn feed_gradually(steps: [Step]) -> (List<Int>, List<Streak>) {
 // take_settled holds back only what a later score can change. This returns the streaks that it held
 // back, and what there is in their place after one more gain.
 pub fn gain_after_taking(take finder: Finder, gain: Int) -> (List<Streak>, List<Streak>) {
+  spec heights = heights_of(old finder.scores)
+
+  // Every rise since the last lowest point lies in one of the streaks that were held back.
+  claim if succeeds {
+    every end in 0..heights.size {
+      every start in last_lowest(heights)..end {
+        if rises(heights, start, end) { covers(result.0, start, end) }
+      }
+    }
+  }
+
   // A gain that's as large as the best stretch so far absorbs them all.
   claim if succeeds and is_unbeaten(old finder.scores, gain) {
     every held in result.0 {
