@@ -21,6 +21,8 @@ CC at 12 totals 4
 
 A `Streak` has a `start`, an `end` and a `total`. Positions count from 0, and `end` is one past its last item. Every gain is in some streak, if only by itself, so filter by `total` to keep the strong ones. A loss is bridged only if the gains on both sides outweigh it, so the scores `2, -2, 2` make two streaks.
 
+Positions count the items that you passed, and a Str is sliced by bytes. So if you scored `text.char_list()`, slice that list and not the text. If you scored `text.bytes`, give all the bytes of a character the same score, or a streak may cut one in two, and slicing the text there panics.
+
 ## Feeding scores in gradually
 
 Use a `Finder` if the items arrive in pieces, or if scoring one can fail.
@@ -47,17 +49,17 @@ at the end: 2..5
 |-|-|
 | `find(items, score)` | Returns every streak, in order. It scores each item once, from first to last. |
 | `Finder.new()` | Starts an empty sequence. |
-| `finder.push(score)` | Adds the next item's score. `finder.position` counts them. |
+| `finder.push(score)` | Adds the next item's score. `finder.position` counts the scores that it has accepted. |
 | `finder.take_settled()` | Removes and returns the streaks that have settled, which no later score can change. Calling it is optional. |
 | `finder.finish()` | Ends the sequence, and returns the streaks that haven't been taken. |
 
-Streaks settle whenever the running total falls back to its lowest point. If you take them as you go, a Finder's memory depends on the longest wait for that, and not on the length of the sequence.
+Streaks settle whenever the running total falls back to its lowest point. If you take them as you go, a Finder's memory depends on the longest wait for that, and not on the length of the sequence. It keeps the room that the longest wait needed until you finish or drop it.
 
 demo/main.stet is a longer example, which also picks an article out of a page's clutter.
 
 ## Overflow
 
-A score can be any Int. If a streak's total would exceed the largest Int, `find` or `push` fails with `Overflow { position }`, which names the item that made it too large. Losses never overflow, however many there are. A Finder also fails that way once it has accepted 2^56 scores, since a position can't be any larger. A `push` that fails leaves the Finder as it was.
+A score can be any Int. If a streak's total would exceed the largest Int, `find` or `push` fails with `Overflow { position }`, which names the item that made it too large. Losses never overflow, however many there are. A Finder also fails that way once it has accepted 2^56 scores, since a position can't be any larger. A `push` that fails leaves the Finder as it was, so its score takes no position. If you carry on, push 0 in its place to keep the positions in step with your items.
 
 ## What's proved
 
@@ -77,11 +79,11 @@ Where the proofs stop:
 
 - `find` is proved here for Int items that are their own scores. Your own program's proofs check what they rely on again, for your items and your score function.
 - Your score function's own time, memory and panics aren't covered, and nor is running out of memory.
-- The claims about searches and records count only the passes of the search loop and the records in two lists. They wouldn't notice work or memory elsewhere, so linear time and memory as a whole are only tested.
+- The claims about searches and records rest on a count that the search loop keeps, and on the sizes of two lists. They wouldn't notice other work, or a list's spare room, so linear time and memory as a whole are only tested.
 
 ## What's only tested
 
 - That `find` works on other types of item, and scores each one once, in order, stopping at an overflow.
-- Linear time and memory. test/large.stet runs 4 million items through `find` and a Finder, in six shapes, including one that takes quadratic time without back links, and one full of zeros and ties. It fails if a run takes over a second plus 2 µs an item, or over 1 MiB plus 400 bytes an item. `find` took 4 to 13 ns an item.
+- Linear time and memory. test/large.stet runs 4 million items through `find` and a Finder, in six shapes, including one that takes quadratic time without back links, and one full of zeros and ties. It fails if a run takes over a second plus 2 µs an item, or over 1 MiB plus 400 bytes an item. `find` has taken 4 to 60 ns an item, depending on the shape and the machine.
 - That a Finder whose streaks are taken as it goes stays small in bytes. The same script gives one 16 million scores, under a limit of 1 MiB.
 - What a new user sees. test/user.sh adds the package to a new project, expects no warning, runs the examples above, and proves five callers under `must not panic`.
