@@ -1,26 +1,39 @@
 # Notes
 
 ## Open questions
-SPEC.md leaves these to the builder. Each says what happens today, and what the other choice is.
-1. Should a refused score take up a position? It doesn't, so a caller who skips it and carries on
-   gets later positions that are one short. Counting it as 0 would keep them in step, but a failed
-   `push` would then change the Finder.
-2. Should a Finder give memory back when its streaks settle? It keeps the room for reuse: about
-   40 MB after a wait with a million open streaks. Freeing it would cost allocations after each wait.
-3. Should a streak be handed over early if only an overflowing score could change it? It waits for
-   the lowest point like any other, as after the largest Int and then -1. It's late, but never wrong.
+None.
 
 ## Rules that must always hold
+A stretch is *allowed* unless some run of items within it loses more than the dip limit. With no dip
+limit, every stretch is.
 1. The streaks come in order and never overlap, and each has its true total, which is positive.
 2. Trimming either end of a streak would lower its total.
-3. No streak is missed or cut short: the answer is the slow method's, which takes the best stretch,
-   the shortest on ties, and repeats on either side.
-4. If any item scores above zero, a best stretch of the whole sequence is among the streaks.
-5. A total or a position never wraps around, and a sequence is refused only if one of them is too
-   large to return.
-6. Feeding items in gradually gives the same streaks as passing them all at once.
-7. Time and memory are linear in the number of items, whatever their scores.
-8. No call panics or loops forever, and a caller can prove that a streak's items are in range.
-9. `take_settled` hands over every streak up to the running total's last lowest point, and no other.
-   A Finder keeps no record of those.
-10. An `Overflow` names the first item that can't be accepted, and a refused score changes nothing.
+3. No streak is missed or cut short: they're the slow method's, which takes the best allowed stretch,
+   the shortest on ties, and repeats on either side. So none contains a dip deeper than the limit.
+4. The least total and then the count only choose among those streaks, and never alter one. They keep
+   as many as they can, and none that's left out totals more than one that's kept. The earlier wins
+   a tie.
+5. If any item scores above zero, a best allowed stretch of the whole sequence is among the streaks,
+   unless the least total or the count leaves none at all.
+6. A total or a position never wraps around. A score is refused only if it ends an allowed stretch
+   whose total is too large to return, or its position is. The least total and the count make no
+   difference to that.
+7. With the same limits, feeding items in gradually gives the same streaks as passing them all at
+   once, whenever they're taken.
+8. Time is linear in the number of items, whatever their scores, the dip limit and the least total.
+   A count may add a factor of its logarithm.
+9. Memory follows what's kept and the longest wait to settle, even when the items come all at once.
+   A settled streak that misses the least total is forgotten at once. With a count, the settled
+   streaks that are remembered stay in proportion to it, and a huge count costs nothing in advance.
+10. No call panics or loops forever, and a caller can prove that a streak's items are in range.
+11. Streaks settle as soon as no allowed stretch that ends at the latest item has a positive total.
+    `take_settled` hands over exactly the settled ones that reach the least total, and a Finder keeps
+    no record of those. With a count it hands over none, and they all come at the finish.
+12. An `Overflow` names the first item that can't be accepted. A refused score changes nothing, and
+    takes no position.
+13. Limits are fixed when a search starts. A negative dip limit or count is refused before any item
+    is scored.
+14. A program that gives no limits builds, answers and runs as it did before there were any.
+
+## Other rules
+- A streak that only an overflowing score could change waits to settle like any other.
