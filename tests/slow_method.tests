@@ -1,16 +1,31 @@
-// Compares the package with the slow method, which is written from SPEC.md's words alone.
+// Compares the package with the slow method, which is written from the words of SPEC.md and the
+// rules in NOTES.md alone.
 import random
-import streaks { Finder, Overflow, Streak }
+import streaks { Finder, Limits, Overflow, Streak }
 
 // Its total is wider than an Int, so that the slow method never overflows.
 data Stretch { start: Size, end: Size, total: i128 }
 
-// The best stretch between from and to, and the shortest on ties, if any has a positive total.
-fn best_stretch(scores: [Int], from: Size, to: Size) -> Stretch? {
+// Whether a run that ends with the last of these scores loses more than the dip limit.
+fn ends_too_deep(scores: [Int], dip: Int?) -> Bool {
+  limit = dip else return false
+  var loss: i128 = 0
+  for score in reverse scores {
+    loss -= score
+    if loss > limit { return true }
+  }
+
+  false
+}
+
+// The best allowed stretch between from and to, and the shortest on ties, if any has a positive
+// total.
+fn best_stretch(scores: [Int], from: Size, to: Size, dip: Int?) -> Stretch? {
   var best = Stretch { start: from, end: from, total: 0 }
   for start in from..to {
     var total: i128 = 0
     for end in start + 1..=to {
+      if ends_too_deep(scores[start..end], dip) { break }
       total += scores[end - 1]
       is_shorter = end - start < best.end - best.start
       if total > best.total or (total == best.total and is_shorter) {
@@ -22,15 +37,17 @@ fn best_stretch(scores: [Int], from: Size, to: Size) -> Stretch? {
   if best.total > 0 { best } else { none }
 }
 
-fn slow_method(scores: [Int], from: Size, to: Size) -> List<Stretch> {
-  best = best_stretch(scores, from, to) else return []
-  slow_method(scores, from, best.start) + [best] + slow_method(scores, best.end, to)
+fn slow_method(scores: [Int], from: Size, to: Size, dip: Int? = none) -> List<Stretch> {
+  best = best_stretch(scores, from, to, dip) else return []
+  slow_method(scores, from, best.start, dip) + [best] + slow_method(scores, best.end, to, dip)
 }
 
-// The size of the shortest prefix that has a stretch whose total is too large for an Int.
-fn overflowing_prefix(scores: [Int]) -> Size? {
+// The size of the shortest prefix that has an allowed stretch whose total is too large for an Int.
+fn overflowing_prefix(scores: [Int], dip: Int? = none) -> Size? {
   for size in 1..=scores.size {
-    if best_stretch(scores, 0, size) is some(best) and best.total > Int.max_value() { return size }
+    if best_stretch(scores, 0, size, dip) is some(best) and best.total > Int.max_value() {
+      return size
+    }
   }
 
   none
@@ -40,14 +57,16 @@ fn widened(found: [Streak]) -> List<Stretch> {
   found.map(streak => Stretch { start: streak.start, end: streak.end, total: streak.total })
 }
 
-fn expect_agreement(scores: [Int]) {
-  expect widened(streaks.find(scores, score => score)) == slow_method(scores, 0, scores.size)
+fn expect_agreement(scores: [Int], limits: Limits = streaks.no_limits) {
+  expect widened(streaks.find(scores, score => score, limits))
+    == slow_method(scores, 0, scores.size, limits.dip)
 }
 
 test "every sequence of up to six scores from -2 to 2" {
+  limits = Limits(dip: each(none, 0, 1, 2, 3))
   for size in 0..=6 {
     for number in 0..5.pow(size) {
-      expect_agreement(List.filled_by(size, at => number / 5.pow(at) % 5 - 2))
+      expect_agreement(List.filled_by(size, at => number / 5.pow(at) % 5 - 2), limits)
     }
   }
 }
@@ -61,6 +80,15 @@ test "long sequences that drift down, stay level or drift up" {
   }
 }
 
+test "long sequences under a dip limit" {
+  drift = each(-1, 0, 1)
+  limits = Limits(dip: each(0, 4, 9, 20))
+  var rng = random.new(2027)
+  for _ in 0..5 {
+    expect_agreement(List.filled_by(80, _ => rng.below(11) - 5 + drift), limits)
+  }
+}
+
 test "scores of any size" (scores: List<Int>) {
   if overflowing_prefix(scores) is some(size) {
     expect streaks.find(scores, score => score) fails Overflow(e) and e.position == size - 1
@@ -69,17 +97,29 @@ test "scores of any size" (scores: List<Int>) {
   }
 }
 
+type Limit = Int where it >= 0
+
+test "scores and limits of any size" (scores: List<Int>, dip: Limit?) {
+  limits = Limits(dip)
+  if overflowing_prefix(scores, dip) is some(size) {
+    expect streaks.find(scores, score => score, limits) fails Overflow(e) and e.position == size - 1
+  } else {
+    expect_agreement(scores, limits)
+  }
+}
+
 // The streaks that a huge gain would leave as they are, and so any other score too.
-fn final_streaks(scores: [Int]) -> List<Stretch> {
-  later = slow_method(scores + [1_000_000], 0, scores.size + 1)
-  slow_method(scores, 0, scores.size).filter(stretch => later.has(stretch))
+fn final_streaks(scores: [Int], dip: Int?) -> List<Stretch> {
+  later = slow_method(scores + [1_000_000], 0, scores.size + 1, dip)
+  slow_method(scores, 0, scores.size, dip).filter(stretch => later.has(stretch))
 }
 
 type Score = Int where -4 <= it <= 3
 type Step = push(Score) | take_settled
 
 test "take_settled has handed over just the streaks that are final" (steps: List<Step>) {
-  var finder = Finder.new(), scores = List<Int>(), taken = List<Streak>()
+  limits = Limits(dip: each(none, 0, 2, 4))
+  var finder = Finder.new(limits), scores = List<Int>(), taken = List<Streak>()
   for step in steps + [:take_settled] {
     match step {
       :push(score) => {
@@ -88,7 +128,7 @@ test "take_settled has handed over just the streaks that are final" (steps: List
       }
       :take_settled => {
         taken.append(finder.take_settled())
-        expect widened(taken) == final_streaks(scores)
+        expect widened(taken) == final_streaks(scores, limits.dip)
       }
     }
   }

@@ -1,0 +1,36 @@
+// The limits that a caller can put on a search.
+
+part of streaks
+
+// Only Limits.new can make one of these, so a search never starts with a limit that's negative.
+pub type Limits {
+  // No streak contains a run of items that loses, in total, more than this.
+  pub readonly dip: Limit?,
+}
+
+type Limit = Int where it >= 0
+
+pub type NegativeLimit = dip(Int)
+
+NegativeLimit is Shown {
+  fn text(self) -> Text {
+    match self {
+      :dip(dip) => "the dip limit is {dip}, but it can't be negative"
+    }
+  }
+}
+
+pub const no_limits: Limits = Limits { dip: none }
+
+// A limit that's left out doesn't apply.
+pub fn Limits.new(dip: Int? = none) -> Limits fails NegativeLimit {
+  claim fails == (dip is some(given) and given < 0)
+  claim if succeeds { result.dip == dip }
+
+  var limits = no_limits
+  if dip is some(given) { limits.dip = Limit.of(given) else fail :dip(given) }
+  limits
+}
+
+// Whether a run of items that loses this much is too deep for a streak to contain.
+fn Limits.is_too_deep(self, loss: Int) -> Bool { @dip is some(dip) and loss > dip }

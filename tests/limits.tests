@@ -1,0 +1,61 @@
+// Examples of each limit, as a user of the package would give them.
+import streaks { Finder, Limits, Overflow, Streak }
+
+const most = Int.max_value()
+const least = Int.min_value()
+
+// Returns each streak as (start, end, total).
+fn as_tuples(all: [Streak]) -> List<(Int, Int, Int)> {
+  all.map(streak => (streak.start, streak.end, streak.total))
+}
+
+fn found(scores: [Int], limits: Limits) -> List<(Int, Int, Int)> {
+  as_tuples(streaks.find(scores, score => score, limits))
+}
+
+// Returns what's taken after each score, and then what the finish gives.
+fn handed_over(scores: [Int], limits: Limits) -> List<List<(Int, Int, Int)>> {
+  var finder = Finder.new(limits), batches = List<List<(Int, Int, Int)>>()
+  for score in scores {
+    finder.push(score)
+    batches.push(as_tuples(finder.take_settled()))
+  }
+
+  batches + [as_tuples(finder.finish())]
+}
+
+test "a dip may lose exactly the limit, and gains within a deeper one are streaks of their own" {
+  scores = [5, -2, 1, -3, 6]
+  expect found(scores, Limits()) == [(0, 5, 7)]
+  expect found(scores, Limits(dip: 4)) == [(0, 5, 7)]
+  expect found(scores, Limits(dip: 3)) == [(0, 1, 5), (2, 3, 1), (4, 5, 6)]
+}
+
+test "a dip limit of 0 bridges zeros, and no loss" {
+  scores = [0, 2, 0, 3, -1, 4, 0]
+  expect found(scores, Limits(dip: 0)) == [(1, 4, 5), (5, 6, 4)]
+  expect found(scores, Limits(dip: 1)) == [(1, 6, 8)]
+}
+
+test "after a deep dip, the next one is measured from a new peak" {
+  scores = [10, -3, 2, -3, 5, -1, 9]
+  expect found(scores, Limits()) == [(0, 7, 19)]
+  expect found(scores, Limits(dip: 3)) == [(0, 1, 10), (2, 3, 2), (4, 7, 13)]
+}
+
+test "streaks settle as soon as a dip is too deep" {
+  expect handed_over([10, -2, 1, -3, 2, -2, 4], Limits(dip: 3))
+    == [[], [], [], [(0, 1, 10), (2, 3, 1)], [], [(4, 5, 2)], [], [(6, 7, 4)]]
+}
+
+test "only an allowed stretch can overflow" {
+  expect found([most, -5, 6], Limits(dip: 4)) == [(0, 1, most), (2, 3, 6)]
+  expect found([most, -5, 6], Limits(dip: 5)) fails Overflow { position: 2 }
+  expect found([most, least, most], Limits(dip: most)) == [(0, 1, most), (2, 3, most)]
+}
+
+test "a negative limit is refused" {
+  expect Limits(dip: -1) fails :dip(-1)
+  expect Limits(dip: least) fails :dip(least)
+  expect "{streaks.NegativeLimit.dip(-1)}" == "the dip limit is -1, but it can't be negative"
+}
