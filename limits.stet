@@ -6,6 +6,9 @@ part of streaks
 pub type Limits {
   // No streak contains a run of items that loses, in total, more than this.
   pub readonly dip: Limit?,
+
+  // Only the streaks that total at least this are kept.
+  pub readonly least_total: Int,
 }
 
 type Limit = Int where it >= 0
@@ -20,14 +23,14 @@ NegativeLimit is Shown {
   }
 }
 
-pub const no_limits: Limits = Limits { dip: none }
+pub const no_limits: Limits = Limits { dip: none, least_total: 1 }
 
 // A limit that's left out doesn't apply.
-pub fn Limits.new(dip: Int? = none) -> Limits fails NegativeLimit {
+pub fn Limits.new(dip: Int? = none, least_total: Int = 1) -> Limits fails NegativeLimit {
   claim fails == (dip is some(given) and given < 0)
-  claim if succeeds { result.dip == dip }
+  claim if succeeds { result.dip == dip and result.least_total == least_total }
 
-  var limits = no_limits
+  var limits = Limits { ..no_limits, least_total }
   if dip is some(given) { limits.dip = Limit.of(given) else fail :dip(given) }
   limits
 }

@@ -149,7 +149,7 @@ pub fn Finder.push(edit self, score: Int) fails Overflow {
     // No stretch can gain by reaching back across the lowest point. Nor can it reach back across
     // too deep a dip, and the first time that a dip is too deep, it's at its own lowest point.
     if level <= 0 or @limits.is_too_deep(peak(@candidates) - level) {
-      settle(edit @candidates, edit @settled)
+      settle(edit @candidates, @limits, edit @settled)
       @level = 0
     } else {
       @level = level
@@ -183,7 +183,7 @@ pub fn Finder.finish(take self) -> List<Streak> {
   claim is_answer(heights_of(old @scores), old @taken + result)
 
   var candidates = take @candidates, streaks = take @settled
-  settle(edit candidates, edit streaks)
+  settle(edit candidates, @limits, edit streaks)
   streaks
 }
 
@@ -272,11 +272,16 @@ fn last_index(candidates: [Candidate]) -> Size? { Size.of(candidates.size - 1) }
 // this level, since a gain that went any higher would have absorbed it.
 fn peak(candidates: [Candidate]) -> Level { candidates.first()?.high else 0 }
 
-fn settle(edit candidates: List<Candidate>, edit settled: List<Streak>) {
+// Makes streaks of the candidates, and forgets those that the limits leave out.
+fn settle(edit candidates: List<Candidate>, limits: Limits, edit settled: List<Streak>) {
   claim candidates == []
     and settled == old settled + (old candidates).map(candidate => candidate.streak())
 
-  for candidate in candidates { settled.push(candidate.streak()) }
+  for candidate in candidates {
+    streak = candidate.streak()
+    if streak.total >= limits.least_total { settled.push(streak) }
+  }
+
   candidates.clear()
 }
 

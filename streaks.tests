@@ -135,6 +135,12 @@ test "a finder that can't count any further refuses a score, and keeps its strea
   expect "{Overflow { position: last + 1 }}" == "the count of items overflows at item {last + 1}"
 }
 
+test "a settled streak that misses the least total is forgotten, without being taken" {
+  var finder = Finder.new(Limits(least_total: 4))
+  for score in [3, -2, 1, -2] { finder.push(score) }
+  expect finder.candidates.is_empty() and finder.settled.is_empty()
+}
+
 test "a finder keeps nothing of the streaks that it has handed over" {
   var finder = Finder.new()
   for _ in 0..1000 {

@@ -54,6 +54,24 @@ test "only an allowed stretch can overflow" {
   expect found([most, least, most], Limits(dip: most)) == [(0, 1, most), (2, 3, most)]
 }
 
+test "the least total keeps the streaks that reach it" {
+  scores = [4, -9, 2, -9, 7, -9, 4]
+  expect found(scores, Limits(least_total: 4)) == [(0, 1, 4), (4, 5, 7), (6, 7, 4)]
+  expect found(scores, Limits(least_total: each(1, 0, -5, least)))
+    == [(0, 1, 4), (2, 3, 2), (4, 5, 7), (6, 7, 4)]
+}
+
+test "the least total applies after the dip limit" {
+  scores = [5, -2, 1, -3, 6]
+  expect found(scores, Limits(least_total: 7)) == [(0, 5, 7)]
+  expect found(scores, Limits(dip: 3, least_total: 7)) == []
+}
+
+test "only the settled streaks that reach the least total are handed over" {
+  expect handed_over([10, -2, 1, -3, 2, -2, 4], Limits(dip: 3, least_total: 2))
+    == [[], [], [], [(0, 1, 10)], [], [(4, 5, 2)], [], [(6, 7, 4)]]
+}
+
 test "a negative limit is refused" {
   expect Limits(dip: -1) fails :dip(-1)
   expect Limits(dip: least) fails :dip(least)

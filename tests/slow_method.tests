@@ -57,9 +57,14 @@ fn widened(found: [Streak]) -> List<Stretch> {
   found.map(streak => Stretch { start: streak.start, end: streak.end, total: streak.total })
 }
 
+// The stretches that the limits keep, in their order.
+fn chosen(stretches: [Stretch], limits: Limits) -> List<Stretch> {
+  stretches.filter(stretch => stretch.total >= limits.least_total)
+}
+
 fn expect_agreement(scores: [Int], limits: Limits = streaks.no_limits) {
   expect widened(streaks.find(scores, score => score, limits))
-    == slow_method(scores, 0, scores.size, limits.dip)
+    == chosen(slow_method(scores, 0, scores.size, limits.dip), limits)
 }
 
 test "every sequence of up to six scores from -2 to 2" {
@@ -80,9 +85,9 @@ test "long sequences that drift down, stay level or drift up" {
   }
 }
 
-test "long sequences under a dip limit" {
+test "long sequences under limits" {
   drift = each(-1, 0, 1)
-  limits = Limits(dip: each(0, 4, 9, 20))
+  limits = Limits(dip: each(0, 4, 9, 20), least_total: each(1, 5))
   var rng = random.new(2027)
   for _ in 0..5 {
     expect_agreement(List.filled_by(80, _ => rng.below(11) - 5 + drift), limits)
@@ -99,8 +104,8 @@ test "scores of any size" (scores: List<Int>) {
 
 type Limit = Int where it >= 0
 
-test "scores and limits of any size" (scores: List<Int>, dip: Limit?) {
-  limits = Limits(dip)
+test "scores and limits of any size" (scores: List<Int>, dip: Limit?, least_total: Int) {
+  limits = Limits(dip, least_total)
   if overflowing_prefix(scores, dip) is some(size) {
     expect streaks.find(scores, score => score, limits) fails Overflow(e) and e.position == size - 1
   } else {
@@ -118,7 +123,7 @@ type Score = Int where -4 <= it <= 3
 type Step = push(Score) | take_settled
 
 test "take_settled has handed over just the streaks that are final" (steps: List<Step>) {
-  limits = Limits(dip: each(none, 0, 2, 4))
+  limits = Limits(dip: each(none, 0, 2, 4), least_total: each(1, 3))
   var finder = Finder.new(limits), scores = List<Int>(), taken = List<Streak>()
   for step in steps + [:take_settled] {
     match step {
@@ -128,7 +133,7 @@ test "take_settled has handed over just the streaks that are final" (steps: List
       }
       :take_settled => {
         taken.append(finder.take_settled())
-        expect widened(taken) == final_streaks(scores, limits.dip)
+        expect widened(taken) == chosen(final_streaks(scores, limits.dip), limits)
       }
     }
   }
