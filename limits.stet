@@ -9,29 +9,37 @@ pub type Limits {
 
   // Only the streaks that total at least this are kept.
   pub readonly least_total: Int,
+
+  // Of those, only this many are kept: the ones with the highest totals, and the earlier on ties.
+  pub readonly count: Limit?,
 }
 
 type Limit = Int where it >= 0
 
-pub type NegativeLimit = dip(Int)
+pub type NegativeLimit = dip(Int) | count(Int)
 
 NegativeLimit is Shown {
   fn text(self) -> Text {
     match self {
       :dip(dip) => "the dip limit is {dip}, but it can't be negative"
+      :count(count) => "the count is {count}, but it can't be negative"
     }
   }
 }
 
-pub const no_limits: Limits = Limits { dip: none, least_total: 1 }
+pub const no_limits: Limits = Limits { dip: none, least_total: 1, count: none }
 
 // A limit that's left out doesn't apply.
-pub fn Limits.new(dip: Int? = none, least_total: Int = 1) -> Limits fails NegativeLimit {
-  claim fails == (dip is some(given) and given < 0)
-  claim if succeeds { result.dip == dip and result.least_total == least_total }
+pub fn Limits.new(dip: Int? = none, least_total: Int = 1, count: Int? = none) -> Limits
+    fails NegativeLimit {
+  claim fails == ((dip is some(given) and given < 0) or (count is some(given) and given < 0))
+  claim if succeeds {
+    result.dip == dip and result.least_total == least_total and result.count == count
+  }
 
   var limits = Limits { ..no_limits, least_total }
   if dip is some(given) { limits.dip = Limit.of(given) else fail :dip(given) }
+  if count is some(given) { limits.count = Limit.of(given) else fail :count(given) }
   limits
 }
 

@@ -8,7 +8,7 @@ pub module
 must not panic
 must terminate
 
-part limits, answer, proofs/finder, proofs/links
+part limits, shortlist, answer, proofs/finder, proofs/links
 
 // A maximal high-scoring stretch. Its items are items[start..end], so end is one past the last.
 pub data Streak { start: Size, end: Size, total: Int }
@@ -69,6 +69,9 @@ pub type Finder {
   candidates: List<Candidate>,
   settled: List<Streak>,
 
+  // With a count, the settled streaks wait here instead, with the worst one on top.
+  best: Heap<Streak>,
+
   // The scores that it has accepted, and the streaks that take_settled has returned.
   pub readonly scores: ProofOnly<List<Int>>,
   pub readonly taken: ProofOnly<List<Streak>>,
@@ -112,6 +115,7 @@ pub fn Finder.new(limits: Limits = no_limits) -> Finder {
     level: 0,
     candidates: [],
     settled: [],
+    best: Heap(),
     scores: proof_only([]),
     taken: proof_only([]),
     visits: proof_only(0),
@@ -149,7 +153,7 @@ pub fn Finder.push(edit self, score: Int) fails Overflow {
     // No stretch can gain by reaching back across the lowest point. Nor can it reach back across
     // too deep a dip, and the first time that a dip is too deep, it's at its own lowest point.
     if level <= 0 or @limits.is_too_deep(peak(@candidates) - level) {
-      settle(edit @candidates, @limits, edit @settled)
+      settle(edit @candidates, @limits, edit @settled, edit @best)
       @level = 0
     } else {
       @level = level
@@ -161,7 +165,7 @@ pub fn Finder.push(edit self, score: Int) fails Overflow {
 
 // Removes and returns the streaks that have settled, in order. A streak settles once no allowed
 // stretch that ends at the latest item has a positive total, since no later score can change it
-// then.
+// then. With a count it returns none, since a later streak could still displace them.
 pub fn Finder.take_settled(edit self) -> List<Streak> {
   spec heights = heights_of(old @scores)
 
@@ -182,9 +186,9 @@ pub fn Finder.take_settled(edit self) -> List<Streak> {
 pub fn Finder.finish(take self) -> List<Streak> {
   claim is_answer(heights_of(old @scores), old @taken + result)
 
-  var candidates = take @candidates, streaks = take @settled
-  settle(edit candidates, @limits, edit streaks)
-  streaks
+  var candidates = take @candidates, settled = take @settled, best = take @best
+  settle(edit candidates, @limits, edit settled, edit best)
+  if @limits.count is none { settled } else { in_order(best) }
 }
 
 // Adds the candidate that ends with a gain, which raised the level from before to after. It absorbs
@@ -273,13 +277,19 @@ fn last_index(candidates: [Candidate]) -> Size? { Size.of(candidates.size - 1) }
 fn peak(candidates: [Candidate]) -> Level { candidates.first()?.high else 0 }
 
 // Makes streaks of the candidates, and forgets those that the limits leave out.
-fn settle(edit candidates: List<Candidate>, limits: Limits, edit settled: List<Streak>) {
+fn settle(
+  edit candidates: List<Candidate>,
+  limits: Limits,
+  edit settled: List<Streak>,
+  edit best: Heap<Streak>,
+) {
   claim candidates == []
     and settled == old settled + (old candidates).map(candidate => candidate.streak())
 
   for candidate in candidates {
     streak = candidate.streak()
-    if streak.total >= limits.least_total { settled.push(streak) }
+    if streak.total < limits.least_total { continue }
+    if limits.count is some(count) { offer(edit best, streak, count) } else { settled.push(streak) }
   }
 
   candidates.clear()

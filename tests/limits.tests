@@ -72,8 +72,40 @@ test "only the settled streaks that reach the least total are handed over" {
     == [[], [], [], [(0, 1, 10)], [], [(4, 5, 2)], [], [(6, 7, 4)]]
 }
 
+test "a count keeps the highest totals, the earlier on ties, in order of position" {
+  scores = [4, -9, 2, -9, 7, -9, 4]
+  expect found(scores, Limits(count: 2)) == [(0, 1, 4), (4, 5, 7)]
+  expect found(scores, Limits(least_total: 5, count: 3)) == [(4, 5, 7)]
+  expect found(scores, Limits(count: 0)) == []
+  expect found(scores, Limits(count: each(4, 5, most))) == found(scores, Limits())
+}
+
+test "of two streaks that tie, a better one displaces the later" {
+  expect found([4, -9, 4, -9, 7], Limits(count: 2)) == [(0, 1, 4), (4, 5, 7)]
+}
+
+test "with a count, every streak comes at the finish" {
+  expect handed_over([10, -2, 1, -3, 2, -2, 4], Limits(dip: 3, least_total: 2, count: 2))
+    == [[], [], [], [], [], [], [], [(0, 1, 10), (6, 7, 4)]]
+}
+
+test "the least total and the count make no difference to an overflow" {
+  limits = Limits(dip: 5, least_total: each(1, most), count: each(none, 0, 1))
+  expect found([most, -5, 6], limits) fails Overflow { position: 2 }
+}
+
+test "a refused score leaves the kept streaks and the dip as they were" {
+  var finder = Finder.new(Limits(dip: 5, count: 2))
+  for score in [3, -3, most, -5] { finder.push(score) }
+  expect finder.push(6) fails Overflow { position: 4 }
+  for score in [-1, 6] { finder.push(score) }
+  expect as_tuples(finder.finish()) == [(2, 3, most), (5, 6, 6)]
+}
+
 test "a negative limit is refused" {
   expect Limits(dip: -1) fails :dip(-1)
   expect Limits(dip: least) fails :dip(least)
+  expect Limits(dip: 0, count: -1) fails :count(-1)
+  expect "{streaks.NegativeLimit.count(-2)}" == "the count is -2, but it can't be negative"
   expect "{streaks.NegativeLimit.dip(-1)}" == "the dip limit is -1, but it can't be negative"
 }

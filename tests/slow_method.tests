@@ -59,7 +59,14 @@ fn widened(found: [Streak]) -> List<Stretch> {
 
 // The stretches that the limits keep, in their order.
 fn chosen(stretches: [Stretch], limits: Limits) -> List<Stretch> {
-  stretches.filter(stretch => stretch.total >= limits.least_total)
+  strong = stretches.filter(stretch => stretch.total >= limits.least_total)
+  count = limits.count else return strong
+  strong.filter(stretch => {
+    higher = strong.count(other => other.total > stretch.total)
+    earlier_ties =
+      strong.count(other => other.total == stretch.total and other.end <= stretch.start)
+    higher + earlier_ties < count
+  })
 }
 
 fn expect_agreement(scores: [Int], limits: Limits = streaks.no_limits) {
@@ -87,7 +94,7 @@ test "long sequences that drift down, stay level or drift up" {
 
 test "long sequences under limits" {
   drift = each(-1, 0, 1)
-  limits = Limits(dip: each(0, 4, 9, 20), least_total: each(1, 5))
+  limits = Limits(dip: each(0, 4, 9, 20), least_total: each(1, 5), count: each(none, 3, 10))
   var rng = random.new(2027)
   for _ in 0..5 {
     expect_agreement(List.filled_by(80, _ => rng.below(11) - 5 + drift), limits)
@@ -104,8 +111,13 @@ test "scores of any size" (scores: List<Int>) {
 
 type Limit = Int where it >= 0
 
-test "scores and limits of any size" (scores: List<Int>, dip: Limit?, least_total: Int) {
-  limits = Limits(dip, least_total)
+test "scores and limits of any size" (
+  scores: List<Int>,
+  dip: Limit?,
+  least_total: Int,
+  count: Limit?,
+) {
+  limits = Limits(dip, least_total, count)
   if overflowing_prefix(scores, dip) is some(size) {
     expect streaks.find(scores, score => score, limits) fails Overflow(e) and e.position == size - 1
   } else {
@@ -137,4 +149,30 @@ test "take_settled has handed over just the streaks that are final" (steps: List
       }
     }
   }
+}
+
+type SmallLimit = Int where 0 <= it <= 5
+
+test "a finder agrees under any limits, whenever its streaks are taken" (
+  steps: List<Step>,
+  dip: SmallLimit?,
+  least_total: SmallLimit,
+  count: SmallLimit?,
+) {
+  limits = Limits(dip, least_total, count)
+  var finder = Finder.new(limits), scores = List<Int>(), taken = List<Streak>()
+  for step in steps {
+    match step {
+      :push(score) => {
+        finder.push(score)
+        scores.push(score)
+      }
+      :take_settled => taken.append(finder.take_settled())
+    }
+  }
+
+  if count is not none { expect taken == [] }
+  expect widened(taken + finder.finish())
+    == chosen(slow_method(scores, 0, scores.size, dip), limits)
+  expect_agreement(scores, limits)
 }
