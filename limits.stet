@@ -27,8 +27,6 @@ NegativeLimit is Shown {
   }
 }
 
-pub const no_limits: Limits = Limits { dip: none, least_total: 1, count: none }
-
 // A limit that's left out doesn't apply.
 pub fn Limits.new(dip: Int? = none, least_total: Int = 1, count: Int? = none) -> Limits
     fails NegativeLimit {
@@ -37,11 +35,8 @@ pub fn Limits.new(dip: Int? = none, least_total: Int = 1, count: Int? = none) ->
     result.dip == dip and result.least_total == least_total and result.count == count
   }
 
-  var limits = Limits { ..no_limits, least_total }
+  var limits = Limits { dip: none, least_total, count: none }
   if dip is some(given) { limits.dip = Limit.of(given) else fail :dip(given) }
   if count is some(given) { limits.count = Limit.of(given) else fail :count(given) }
   limits
 }
-
-// Whether a run of items that loses this much is too deep for a streak to contain.
-fn Limits.is_too_deep(self, loss: Int) -> Bool { @dip is some(dip) and loss > dip }

@@ -1,6 +1,15 @@
-// Keeps the best few of the streaks that have settled.
+// Chooses among the streaks that have settled, by the least total and the count.
 
 part of streaks
+
+// Keeps the streaks that the limits allow, in settled or with a count in best, and forgets the
+// rest.
+fn choose(streaks: [Streak], limits: Limits, edit settled: List<Streak>, edit best: Heap<Streak>) {
+  for streak in streaks {
+    if streak.total < limits.least_total { continue }
+    if limits.count is some(count) { offer(edit best, streak, count) } else { settled.push(streak) }
+  }
+}
 
 // Adds a streak to the best, in place of the worst one if there are already count of them.
 fn offer(edit best: Heap<Streak>, streak: Streak, count: Limit) {

@@ -8,7 +8,7 @@ pub module
 must not panic
 must terminate
 
-part limits, shortlist, answer, proofs/finder, proofs/links
+part limits, limited, shortlist, answer, proofs/finder, proofs/links
 
 // A maximal high-scoring stretch. Its items are items[start..end], so end is one past the last.
 pub data Streak { start: Size, end: Size, total: Int }
@@ -24,10 +24,8 @@ Overflow is Shown {
   }
 }
 
-// Returns every streak within the limits, in order. It calls score once for each item, from first
-// to last.
-pub fn find<T>(items: [T], score: fn(T) -> Int, limits: Limits = no_limits) -> List<Streak>
-    fails Overflow {
+// Returns every streak, in order. It calls score once for each item, from first to last.
+pub fn find<T>(items: [T], score: fn(T) -> Int) -> List<Streak> fails Overflow {
   spec heights = heights_of(items.map(score))
 
   claim if succeeds { is_answer(heights, result) }
@@ -39,7 +37,7 @@ pub fn find<T>(items: [T], score: fn(T) -> Int, limits: Limits = no_limits) -> L
     result.all(streak => streak.start < streak.end <= items.size)
   }
 
-  var finder = Finder.new(limits)
+  var finder = Finder.new()
   for at, item in items {
     invariant finder.scores == items[..at].map(score) and finder.taken == []
 
@@ -57,20 +55,15 @@ pub fn find<T>(items: [T], score: fn(T) -> Int, limits: Limits = no_limits) -> L
 
 // Finds the streaks of a sequence whose scores arrive one at a time.
 pub type Finder {
-  pub readonly limits: Limits,
   pub readonly position: Size,  // How many scores it has accepted.
 
-  // The running total, counted from the lowest point that an allowed stretch can reach back to.
-  // Counting from there means that it overflows only when a streak's total does, however large the
-  // losses are.
+  // The running total, counted from its lowest point so far. Counting from there means that it
+  // overflows only when a streak's total does, however large the losses are.
   level: Level,
 
   // These all lie after that lowest point, and the settled streaks lie before it.
   candidates: List<Candidate>,
   settled: List<Streak>,
-
-  // With a count, the settled streaks wait here instead, with the worst one on top.
-  best: Heap<Streak>,
 
   // The scores that it has accepted, and the streaks that take_settled has returned.
   pub readonly scores: ProofOnly<List<Int>>,
@@ -106,16 +99,14 @@ type Candidate {
   back: Distance,
 }
 
-pub fn Finder.new(limits: Limits = no_limits) -> Finder {
+pub fn Finder.new() -> Finder {
   claim result.scores == [] and result.taken == []
 
   Finder {
-    limits,
     position: 0,
     level: 0,
     candidates: [],
     settled: [],
-    best: Heap(),
     scores: proof_only([]),
     taken: proof_only([]),
     visits: proof_only(0),
@@ -148,24 +139,18 @@ pub fn Finder.push(edit self, score: Int) fails Overflow {
     spec newest = @candidates[@candidates.size - 1].streak()
     proof gain_extends_answer(heights, next, found, kept, newest)
     prove streaks_so_far(@taken, @settled, @candidates) == found[..kept] + [newest]
-    @level = level
   } else {
-    // No stretch can gain by reaching back across the lowest point. Nor can it reach back across
-    // too deep a dip, and the first time that a dip is too deep, it's at its own lowest point.
-    if level <= 0 or @limits.is_too_deep(peak(@candidates) - level) {
-      settle(edit @candidates, @limits, edit @settled, edit @best)
-      @level = 0
-    } else {
-      @level = level
-    }
+    // No stretch can gain by reaching back across the lowest point.
+    if level <= 0 { settle(edit @candidates, edit @settled) }
 
     proof loss_keeps_answer(heights, next, found)
   }
+
+  @level = max(level, 0)
 }
 
-// Removes and returns the streaks that have settled, in order. A streak settles once no allowed
-// stretch that ends at the latest item has a positive total, since no later score can change it
-// then. With a count it returns none, since a later streak could still displace them.
+// Removes and returns the streaks that have settled, in order. A streak settles once the running
+// total falls back to its lowest point, since no later score can change it then.
 pub fn Finder.take_settled(edit self) -> List<Streak> {
   spec heights = heights_of(old @scores)
 
@@ -186,9 +171,9 @@ pub fn Finder.take_settled(edit self) -> List<Streak> {
 pub fn Finder.finish(take self) -> List<Streak> {
   claim is_answer(heights_of(old @scores), old @taken + result)
 
-  var candidates = take @candidates, settled = take @settled, best = take @best
-  settle(edit candidates, @limits, edit settled, edit best)
-  if @limits.count is none { settled } else { in_order(best) }
+  var candidates = take @candidates, streaks = take @settled
+  settle(edit candidates, edit streaks)
+  streaks
 }
 
 // Adds the candidate that ends with a gain, which raised the level from before to after. It absorbs
@@ -272,26 +257,11 @@ fn link_from(candidates: [Candidate], index: Size) -> Size? {
 
 fn last_index(candidates: [Candidate]) -> Size? { Size.of(candidates.size - 1) }
 
-// The highest level since the lowest point. The first candidate starts at that point, and ends at
-// this level, since a gain that went any higher would have absorbed it.
-fn peak(candidates: [Candidate]) -> Level { candidates.first()?.high else 0 }
-
-// Makes streaks of the candidates, and forgets those that the limits leave out.
-fn settle(
-  edit candidates: List<Candidate>,
-  limits: Limits,
-  edit settled: List<Streak>,
-  edit best: Heap<Streak>,
-) {
+fn settle(edit candidates: List<Candidate>, edit settled: List<Streak>) {
   claim candidates == []
     and settled == old settled + (old candidates).map(candidate => candidate.streak())
 
-  for candidate in candidates {
-    streak = candidate.streak()
-    if streak.total < limits.least_total { continue }
-    if limits.count is some(count) { offer(edit best, streak, count) } else { settled.push(streak) }
-  }
-
+  for candidate in candidates { settled.push(candidate.streak()) }
   candidates.clear()
 }
 

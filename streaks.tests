@@ -135,12 +135,6 @@ test "a finder that can't count any further refuses a score, and keeps its strea
   expect "{Overflow { position: last + 1 }}" == "the count of items overflows at item {last + 1}"
 }
 
-test "a settled streak that misses the least total is forgotten, without being taken" {
-  var finder = Finder.new(Limits(least_total: 4))
-  for score in [3, -2, 1, -2] { finder.push(score) }
-  expect finder.candidates.is_empty() and finder.settled.is_empty()
-}
-
 test "a finder keeps nothing of the streaks that it has handed over" {
   var finder = Finder.new()
   for _ in 0..1000 {
@@ -148,4 +142,20 @@ test "a finder keeps nothing of the streaks that it has handed over" {
     expect finder.take_settled().size == 2
     expect finder.candidates.is_empty() and finder.settled.is_empty()
   }
+}
+
+test "a settled streak that misses the least total is forgotten, without being taken" {
+  var limited = LimitedFinder.new(Limits(least_total: 4))
+  for score in [3, -2, 1, -2] { limited.push(score) }
+  expect limited.finder.candidates.is_empty() and limited.finder.settled.is_empty()
+  expect limited.settled.is_empty() and limited.best.is_empty()
+}
+
+test "a limited finder that can't count any further refuses a score, and keeps its streaks" {
+  last = Size.largest() - 1
+  var limited = LimitedFinder.new(Limits(dip: 1))
+  limited.finder.position = last
+  limited.push(3)
+  expect limited.push(each(-3, -1, 0, 1)) fails Overflow { position: last + 1 }
+  expect limited.finish() == [Streak { start: last, end: last + 1, total: 3 }]
 }

@@ -1,5 +1,5 @@
 // Examples of each limit, as a user of the package would give them.
-import streaks { Finder, Limits, Overflow, Streak }
+import streaks { LimitedFinder, Limits, Overflow, Streak }
 
 const most = Int.max_value()
 const least = Int.min_value()
@@ -10,12 +10,12 @@ fn as_tuples(all: [Streak]) -> List<(Int, Int, Int)> {
 }
 
 fn found(scores: [Int], limits: Limits) -> List<(Int, Int, Int)> {
-  as_tuples(streaks.find(scores, score => score, limits))
+  as_tuples(streaks.find_limited(scores, score => score, limits))
 }
 
 // Returns what's taken after each score, and then what the finish gives.
 fn handed_over(scores: [Int], limits: Limits) -> List<List<(Int, Int, Int)>> {
-  var finder = Finder.new(limits), batches = List<List<(Int, Int, Int)>>()
+  var finder = LimitedFinder.new(limits), batches = List<List<(Int, Int, Int)>>()
   for score in scores {
     finder.push(score)
     batches.push(as_tuples(finder.take_settled()))
@@ -95,9 +95,10 @@ test "the least total and the count make no difference to an overflow" {
 }
 
 test "a refused score leaves the kept streaks and the dip as they were" {
-  var finder = Finder.new(Limits(dip: 5, count: 2))
+  var finder = LimitedFinder.new(Limits(dip: 5, count: 2))
   for score in [3, -3, most, -5] { finder.push(score) }
   expect finder.push(6) fails Overflow { position: 4 }
+  expect finder.position == 4
   for score in [-1, 6] { finder.push(score) }
   expect as_tuples(finder.finish()) == [(2, 3, most), (5, 6, 6)]
 }
@@ -108,4 +109,14 @@ test "a negative limit is refused" {
   expect Limits(dip: 0, count: -1) fails :count(-1)
   expect "{streaks.NegativeLimit.count(-2)}" == "the count is -2, but it can't be negative"
   expect "{streaks.NegativeLimit.dip(-1)}" == "the dip limit is -1, but it can't be negative"
+}
+
+test "each item is scored once, in order, and none after an overflow" {
+  var seen = List<Int>()
+  expect streaks.find_limited([3, -9, most, 1, 2], item => {
+    seen.push(item)
+    item
+  }, Limits(dip: 1, count: 0)) fails Overflow { position: 3 }
+
+  expect seen == [3, -9, most, 1]
 }

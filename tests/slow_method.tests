@@ -1,7 +1,7 @@
 // Compares the package with the slow method, which is written from the words of SPEC.md and the
 // rules in NOTES.md alone.
 import random
-import streaks { Finder, Limits, Overflow, Streak }
+import streaks { Finder, LimitedFinder, Limits, Overflow, Streak }
 
 // Its total is wider than an Int, so that the slow method never overflows.
 data Stretch { start: Size, end: Size, total: i128 }
@@ -57,28 +57,14 @@ fn widened(found: [Streak]) -> List<Stretch> {
   found.map(streak => Stretch { start: streak.start, end: streak.end, total: streak.total })
 }
 
-// The stretches that the limits keep, in their order.
-fn chosen(stretches: [Stretch], limits: Limits) -> List<Stretch> {
-  strong = stretches.filter(stretch => stretch.total >= limits.least_total)
-  count = limits.count else return strong
-  strong.filter(stretch => {
-    higher = strong.count(other => other.total > stretch.total)
-    earlier_ties =
-      strong.count(other => other.total == stretch.total and other.end <= stretch.start)
-    higher + earlier_ties < count
-  })
-}
-
-fn expect_agreement(scores: [Int], limits: Limits = streaks.no_limits) {
-  expect widened(streaks.find(scores, score => score, limits))
-    == chosen(slow_method(scores, 0, scores.size, limits.dip), limits)
+fn expect_agreement(scores: [Int]) {
+  expect widened(streaks.find(scores, score => score)) == slow_method(scores, 0, scores.size)
 }
 
 test "every sequence of up to six scores from -2 to 2" {
-  limits = Limits(dip: each(none, 0, 1, 2, 3))
   for size in 0..=6 {
     for number in 0..5.pow(size) {
-      expect_agreement(List.filled_by(size, at => number / 5.pow(at) % 5 - 2), limits)
+      expect_agreement(List.filled_by(size, at => number / 5.pow(at) % 5 - 2))
     }
   }
 }
@@ -92,20 +78,75 @@ test "long sequences that drift down, stay level or drift up" {
   }
 }
 
-test "long sequences under limits" {
-  drift = each(-1, 0, 1)
-  limits = Limits(dip: each(0, 4, 9, 20), least_total: each(1, 5), count: each(none, 3, 10))
-  var rng = random.new(2027)
-  for _ in 0..5 {
-    expect_agreement(List.filled_by(80, _ => rng.below(11) - 5 + drift), limits)
-  }
-}
-
 test "scores of any size" (scores: List<Int>) {
   if overflowing_prefix(scores) is some(size) {
     expect streaks.find(scores, score => score) fails Overflow(e) and e.position == size - 1
   } else {
     expect_agreement(scores)
+  }
+}
+
+// The streaks that a huge gain would leave as they are, and so any other score too.
+fn final_streaks(scores: [Int], dip: Int? = none) -> List<Stretch> {
+  later = slow_method(scores + [1_000_000], 0, scores.size + 1, dip)
+  slow_method(scores, 0, scores.size, dip).filter(stretch => later.has(stretch))
+}
+
+type Score = Int where -4 <= it <= 3
+type Step = push(Score) | take_settled
+
+test "take_settled has handed over just the streaks that are final" (steps: List<Step>) {
+  var finder = Finder.new(), scores = List<Int>(), taken = List<Streak>()
+  for step in steps + [:take_settled] {
+    match step {
+      :push(score) => {
+        finder.push(score)
+        scores.push(score)
+      }
+      :take_settled => {
+        taken.append(finder.take_settled())
+        expect widened(taken) == final_streaks(scores)
+      }
+    }
+  }
+}
+
+// The stretches that the limits keep, in their order.
+fn chosen(stretches: [Stretch], limits: Limits) -> List<Stretch> {
+  strong = stretches.filter(stretch => stretch.total >= limits.least_total)
+  count = limits.count else return strong
+  strong.filter(stretch => {
+    higher = strong.count(other => other.total > stretch.total)
+    earlier_ties =
+      strong.count(other => other.total == stretch.total and other.end <= stretch.start)
+    higher + earlier_ties < count
+  })
+}
+
+fn limited_slow_method(scores: [Int], limits: Limits) -> List<Stretch> {
+  chosen(slow_method(scores, 0, scores.size, limits.dip), limits)
+}
+
+fn expect_limited_agreement(scores: [Int], limits: Limits) {
+  found = streaks.find_limited(scores, score => score, limits)
+  expect widened(found) == limited_slow_method(scores, limits)
+}
+
+test "every sequence of up to six scores from -2 to 2, under a dip limit" {
+  limits = Limits(dip: each(none, 0, 1, 2, 3))
+  for size in 0..=6 {
+    for number in 0..5.pow(size) {
+      expect_limited_agreement(List.filled_by(size, at => number / 5.pow(at) % 5 - 2), limits)
+    }
+  }
+}
+
+test "long sequences under limits" {
+  drift = each(-1, 0, 1)
+  limits = Limits(dip: each(0, 4, 9, 20), least_total: each(1, 5), count: each(none, 3, 10))
+  var rng = random.new(2027)
+  for _ in 0..5 {
+    expect_limited_agreement(List.filled_by(80, _ => rng.below(11) - 5 + drift), limits)
   }
 }
 
@@ -119,25 +160,24 @@ test "scores and limits of any size" (
 ) {
   limits = Limits(dip, least_total, count)
   if overflowing_prefix(scores, dip) is some(size) {
-    expect streaks.find(scores, score => score, limits) fails Overflow(e) and e.position == size - 1
+    expect streaks.find_limited(scores, score => score, limits) fails Overflow(e)
+      and e.position == size - 1
   } else {
-    expect_agreement(scores, limits)
+    expect_limited_agreement(scores, limits)
   }
 }
 
-// The streaks that a huge gain would leave as they are, and so any other score too.
-fn final_streaks(scores: [Int], dip: Int?) -> List<Stretch> {
-  later = slow_method(scores + [1_000_000], 0, scores.size + 1, dip)
-  slow_method(scores, 0, scores.size, dip).filter(stretch => later.has(stretch))
-}
+type SmallLimit = Int where 0 <= it <= 5
 
-type Score = Int where -4 <= it <= 3
-type Step = push(Score) | take_settled
-
-test "take_settled has handed over just the streaks that are final" (steps: List<Step>) {
-  limits = Limits(dip: each(none, 0, 2, 4), least_total: each(1, 3))
-  var finder = Finder.new(limits), scores = List<Int>(), taken = List<Streak>()
-  for step in steps + [:take_settled] {
+test "a limited finder hands over just the final streaks that it keeps, and the rest at the finish" (
+  steps: List<Step>,
+  dip: SmallLimit?,
+  least_total: SmallLimit,
+  count: SmallLimit?,
+) {
+  limits = Limits(dip, least_total, count)
+  var finder = LimitedFinder.new(limits), scores = List<Int>(), taken = List<Streak>()
+  for step in steps {
     match step {
       :push(score) => {
         finder.push(score)
@@ -145,34 +185,12 @@ test "take_settled has handed over just the streaks that are final" (steps: List
       }
       :take_settled => {
         taken.append(finder.take_settled())
-        expect widened(taken) == chosen(final_streaks(scores, limits.dip), limits)
+        expect widened(taken)
+          == if count is none { chosen(final_streaks(scores, dip), limits) } else { [] }
       }
     }
   }
-}
 
-type SmallLimit = Int where 0 <= it <= 5
-
-test "a finder agrees under any limits, whenever its streaks are taken" (
-  steps: List<Step>,
-  dip: SmallLimit?,
-  least_total: SmallLimit,
-  count: SmallLimit?,
-) {
-  limits = Limits(dip, least_total, count)
-  var finder = Finder.new(limits), scores = List<Int>(), taken = List<Streak>()
-  for step in steps {
-    match step {
-      :push(score) => {
-        finder.push(score)
-        scores.push(score)
-      }
-      :take_settled => taken.append(finder.take_settled())
-    }
-  }
-
-  if count is not none { expect taken == [] }
-  expect widened(taken + finder.finish())
-    == chosen(slow_method(scores, 0, scores.size, dip), limits)
-  expect_agreement(scores, limits)
+  expect widened(taken + finder.finish()) == limited_slow_method(scores, limits)
+  expect_limited_agreement(scores, limits)
 }
