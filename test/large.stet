@@ -1,7 +1,7 @@
 // Runs large sequences through a built program, under limits on time and memory, and prints how
 // long each took. The first argument, if there is one, is how many items to use.
 import random
-import streaks { Finder, Streak }
+import streaks { Finder, LimitedFinder, Limits, Streak }
 import tasks
 
 data WrongAnswer { shape: Text }
@@ -114,6 +114,78 @@ fn check_stream(rounds: Int) {
   if left != streaks_of_round(rounds - 1) { fail WrongAnswer { shape: "stream" } }
 }
 
+fn feed_limited(scores: [Int], limits: Limits) -> List<Streak> {
+  var finder = LimitedFinder.new(limits), found = List<Streak>()
+  for score in scores {
+    finder.push(score)
+    found.append(finder.take_settled())
+  }
+
+  found.append(finder.finish())
+  found
+}
+
+// Checks that a search with limits gives these streaks, both at once and gradually.
+fn check_limits(shape: Str, scores: [Int], limits: Limits, memory: Int, expected: [Streak]) {
+  found = run_limited(
+    shape,
+    scores.size,
+    memory,
+    () => streaks.find_limited(scores, score => score, limits),
+  )
+  taken = run_limited("{shape}, gradually", scores.size, memory, () => feed_limited(scores, limits))
+  if found != expected or taken != expected { fail WrongAnswer { shape } }
+}
+
+// The streak that's the gain at the start of this pair, counting from 0.
+fn gain_of_pair(pair: Size, total: Int) -> Streak {
+  Streak { start: 2 * pair, end: 2 * pair + 1, total }
+}
+
+// The running total never returns to its lowest point, so only the dip limit settles these streaks.
+// The memory doesn't grow with them, even if none is taken before the finish.
+fn check_forgetting(pairs: Int) {
+  scores = List.filled_by(2 * pairs, at => if at % 2 == 0 { 2 } else { -1 })
+  check_limits("too weak", scores, Limits(dip: 0, least_total: 3), small_memory, [])
+  check_limits(
+    "huge count",
+    scores,
+    Limits(dip: 0, least_total: 3, count: Int.max_value()),
+    small_memory,
+    [],
+  )
+  check_limits("best two", scores, Limits(dip: 0, count: 2), small_memory, [
+    gain_of_pair(0, 2),
+    gain_of_pair(1, 2),
+  ])
+}
+
+// The scores 1, -1, 2, -2 and so on, where each streak displaces the worst one that's kept.
+fn check_displacing(pairs: Int) {
+  count = pairs / 2
+  scores = List.filled_by(2 * pairs, at => if at % 2 == 0 { at / 2 + 1 } else { -(at / 2 + 1) })
+  best = List.filled_by(count, at => gain_of_pair(pairs - count + at, pairs - count + at + 1))
+  check_limits(
+    "displacing",
+    scores,
+    Limits(count: count),
+    bytes_per_item * count + small_memory,
+    best,
+  )
+}
+
+// The streaks stay open throughout a long dip. A last gain absorbs them if the dip is just within
+// the limit, and doesn't if it's just beyond.
+fn check_long_dip(pairs: Int) {
+  scores = staircase(pairs) + [3 * pairs]
+  memory = bytes_per_item * scores.size + small_memory
+  whole = Streak { start: 0, end: scores.size, total: 4 * pairs - 1 }
+  check_limits("long dip", scores, Limits(dip: pairs + 1), memory, [whole])
+
+  ends = [gain_of_pair(0, 2 * pairs), gain_of_pair(pairs, 3 * pairs)]
+  check_limits("too deep", scores, Limits(dip: pairs, least_total: 2), memory, ends)
+}
+
 fn main() {
   size = if Env.args() is [count] { count.to_int() else panic("not a number") } else { 4_000_000 }
   pairs = size / 2
@@ -126,4 +198,7 @@ fn main() {
   check_shape("ties", funnel_then_ties(rounds), 2 * rounds, 1, 2 * rounds)
   check_random(size)
   check_stream(size)
+  check_forgetting(2 * size)
+  check_displacing(pairs)
+  check_long_dip(pairs)
 }
