@@ -47,7 +47,8 @@ pub fn LimitedFinder.push(edit self, score: Int) fails Overflow {
   @finder.push(if depth is none { cliff } else { score })
   @depth = depth else 0
   @position = @finder.position
-  choose(@finder.take_settled(), @limits, edit @settled, edit @best)
+  offered = @finder.taken
+  choose(@finder.take_settled(), @limits, edit @settled, edit @best, offered)
 }
 
 // Removes and returns the streaks that have settled and reach the least total, in order. A streak
@@ -58,7 +59,8 @@ pub fn LimitedFinder.take_settled(edit self) -> List<Streak> { replace(edit @set
 // Ends the sequence, and returns every streak that's kept and hasn't been taken yet, in order.
 pub fn LimitedFinder.finish(take self) -> List<Streak> {
   var settled = take @settled, best = take @best
-  choose((take @finder).finish(), @limits, edit settled, edit best)
+  offered = @finder.taken
+  choose((take @finder).finish(), @limits, edit settled, edit best, offered)
   if @limits.count is none { settled } else { in_order(best) }
 }
 

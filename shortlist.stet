@@ -3,16 +3,64 @@
 part of streaks
 
 // Keeps the streaks that the limits allow, in settled or with a count in best, and forgets the
-// rest.
-fn choose(streaks: [Streak], limits: Limits, edit settled: List<Streak>, edit best: Heap<Streak>) {
-  for streak in streaks {
+// rest. For the proofs, offered is the streaks that came before these.
+fn choose(
+  streaks: [Streak],
+  limits: Limits,
+  edit settled: List<Streak>,
+  edit best: Heap<Streak>,
+  offered: ProofOnly<List<Streak>>,
+) {
+  spec least = limits.least_total
+  spec is_next = are_apart(offered + streaks)
+
+  claim if limits.count is some(count) {
+    settled == old settled
+      and if is_next and is_shortlist(reaching(offered, least), count, (old best).items()) {
+        is_shortlist(reaching(offered + streaks, least), count, best.items())
+      }
+  } else {
+    settled == old settled + reaching(streaks, least) and best.items() == (old best).items()
+  }
+
+  for at, streak in streaks {
+    invariant if limits.count is some(count) {
+      settled == old settled
+        and if is_next and is_shortlist(reaching(offered, least), count, (old best).items()) {
+          is_shortlist(reaching(offered + streaks[..at], least), count, best.items())
+        }
+    } else {
+      settled == old settled + reaching(streaks[..at], least) and best.items() == (old best).items()
+    }
+
+    spec earlier = reaching(offered + streaks[..at], least)
+    prove offered + streaks[..at + 1] == offered + streaks[..at] + [streak]
+    prove reaching(offered + streaks[..at + 1], least) == earlier + reaching([streak], least)
+    prove if is_next {
+      every other in offered + streaks[..at] { other.start < streak.start }
+    }
+
+    prove if is_next {
+      every other in earlier { other.start < streak.start }
+    }
+
     if streak.total < limits.least_total { continue }
-    if limits.count is some(count) { offer(edit best, streak, count) } else { settled.push(streak) }
+    if limits.count is some(count) {
+      offer(edit best, streak, count, proof_only(earlier))
+    } else {
+      settled.push(streak)
+    }
   }
 }
 
 // Adds a streak to the best, in place of the worst one if there are already count of them.
-fn offer(edit best: Heap<Streak>, streak: Streak, count: Limit) {
+fn offer(edit best: Heap<Streak>, streak: Streak, count: Limit, offered: ProofOnly<List<Streak>>) {
+  claim if is_shortlist(offered, count, (old best).items())
+      and every other in offered { other.start < streak.start } {
+    is_shortlist(offered + [streak], count, best.items())
+  }
+
+  proof heap_root_is_minimum(best.items(), is_worse)
   if best.size < count {
     best.push(streak, is_worse)
   } else if best.peek() is some(worst) and is_worse(worst, streak) {
@@ -26,6 +74,11 @@ fn is_worse(a: Streak, b: Streak) -> Bool {
 }
 
 fn in_order(take best: Heap<Streak>) -> List<Streak> {
+  claim is_permutation(result, (old best).items())
+  claim every later in 0..result.size {
+    every earlier in 0..later { result[earlier].start <= result[later].start }
+  }
+
   var streaks = best.into_list()
   streaks.sort_by_int(streak => streak.start)
   streaks

@@ -8,7 +8,8 @@ pub module
 must not panic
 must terminate
 
-part limits, limited, shortlist, answer, proofs/finder, proofs/links
+part answer, proofs/finder, proofs/links
+part limits, limited, shortlist, limited_answer, proofs/shortlist
 
 // A maximal high-scoring stretch. Its items are items[start..end], so end is one past the last.
 pub data Streak { start: Size, end: Size, total: Int }
