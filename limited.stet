@@ -11,8 +11,34 @@ part of streaks
 // to last.
 pub fn find_limited<T>(items: [T], score: fn(T) -> Int, limits: Limits) -> List<Streak>
     fails Overflow {
+  spec heights = heights_of(items.map(score))
+
+  claim if succeeds { is_limited_answer(heights, limits, result) }
+  claim fails == any end in 0..heights.size { overflows_within(heights, limits.dip, end) }
+  claim if fails Overflow(overflow) {
+    first_overflows_within(heights, limits.dip, overflow.position + 1)
+  }
+
+  // This doesn't mention score, so it holds even if that has effects.
+  claim if succeeds {
+    result.all(streak => streak.start < streak.end <= items.size)
+  }
+
   var finder = LimitedFinder.new(limits)
-  for item in items { finder.push(score(item)) }
+  for at, item in items {
+    invariant finder.scores == items[..at].map(score) and finder.taken == []
+    invariant identical(finder.limits, limits) and finder.position == at
+
+    // So if this push fails, it's at the first overflow.
+    invariant every end in 0..at + 1 { not overflows_within(heights, limits.dip, end) }
+
+    proof heights_of_prefix(items.map(score), at + 1)
+    proof prefix_overflows(heights, limits.dip, at + 1)
+    prove finder.scores + [score(item)] == items.map(score)[..at + 1]
+
+    finder.push(score(item))
+  }
+
   finder.finish()
 }
 
@@ -30,38 +56,139 @@ pub type LimitedFinder {
   // The settled streaks that it has kept. With a count they're in best, with the worst one on top.
   settled: List<Streak>,
   best: Heap<Streak>,
+
+  // The scores that it has accepted, and the streaks that take_settled has returned.
+  pub readonly scores: ProofOnly<List<Int>>,
+  pub readonly taken: ProofOnly<List<Streak>>,
+
+  // Where the last dip that was too deep ended.
+  cut: ProofOnly<Int>,
 }
+  claim @position == @scores.size and @position == @finder.position
+  claim follows(heights_of(@scores), @limits.dip, heights_of(@finder.scores), @cut, @depth)
+  claim is_drained(heights_of(@finder.scores), @finder.taken)
+  claim is_chosen(@finder.taken, @limits, @taken + @settled, @best.items())
+  // Besides the streaks that it keeps, it holds at most one record for each score since they last
+  // settled.
+  claim @finder.settled.size + @finder.candidates.size
+    <= @position - last_settling(heights_of(@scores), @limits.dip)
 
 // No streak can bridge this loss, since none totals more than the largest Int.
 const cliff = Int.min_value()
 
 pub fn LimitedFinder.new(limits: Limits) -> LimitedFinder {
-  LimitedFinder { limits, position: 0, finder: Finder.new(), depth: 0, settled: [], best: Heap() }
+  claim result.scores == [] and result.taken == [] and identical(result.limits, limits)
+
+  LimitedFinder {
+    limits,
+    position: 0,
+    finder: Finder.new(),
+    depth: 0,
+    settled: [],
+    best: Heap(),
+    scores: proof_only([]),
+    taken: proof_only([]),
+    cut: proof_only(0),
+  }
 }
 
 // Adds the next item's score. A score that's refused changes nothing.
 pub fn LimitedFinder.push(edit self, score: Int) fails Overflow {
+  claim if succeeds { @scores == old @scores + [score] and @taken == old @taken }
+  claim identical(@limits, old @limits)
+  claim fails
+    == (overflows_within(heights_of(old @scores + [score]), @limits.dip, old @position + 1)
+      or old @position == Size.largest())
+  claim if fails { identical(self, old self) }
+  claim if fails Overflow(overflow) { overflow.position == old @position }
+
+  spec heights = heights_of(@scores)
+  spec passed = heights_of(@finder.scores)
+
   // The score that first makes a dip too deep ends at the dip's lowest point. So a stretch that
   // starts within the dip can't gain by crossing it, and one that starts earlier isn't allowed to.
   depth = deepen(@depth, score, @limits.dip)
+  proof if depth is some(deeper) {
+    follows_score(heights, @limits.dip, passed, @cut, @depth, score, deeper)
+  } else {
+    follows_cliff(heights, @limits.dip, passed, @cut, @depth, score)
+  }
+
+  prove heights_of(@scores + [score]) == heights + [heights[@position] + score]
+  prove heights_of(@finder.scores + [score]) == passed + [passed[@position] + score]
+  prove heights_of(@finder.scores + [cliff]) == passed + [passed[@position] + cliff]
+
   @finder.push(if depth is none { cliff } else { score })
   @depth = depth else 0
   @position = @finder.position
+  @scores = proof_only(@scores + [score])
+  @cut = proof_only(if depth is none { @position } else { @cut })
+  prove follows(heights_of(@scores), @limits.dip, heights_of(@finder.scores), @cut, @depth)
+  proof settle_together(heights_of(@scores), @limits.dip, heights_of(@finder.scores))
+
   offered = @finder.taken
   choose(@finder.take_settled(), @limits, edit @settled, edit @best, offered)
+  prove are_apart(@finder.taken)
 }
 
 // Removes and returns the streaks that have settled and reach the least total, in order. A streak
 // settles once no allowed stretch that ends at the latest item has a positive total. With a count
 // it returns none, since a later streak could still displace them.
-pub fn LimitedFinder.take_settled(edit self) -> List<Streak> { replace(edit @settled, []) }
+pub fn LimitedFinder.take_settled(edit self) -> List<Streak> {
+  spec heights = heights_of(old @scores)
+
+  claim @taken == old @taken + result and @scores == old @scores and identical(@limits, old @limits)
+  claim if @limits.count is none {
+    is_limited_answer(heights[..last_settling(heights, @limits.dip) + 1], @limits, @taken)
+  } else {
+    result == []
+  }
+
+  claim result.all(streak => streak.start < streak.end <= @position)
+
+  // It keeps no record of them.
+  claim @settled == []
+
+  proof settled_answer(heights, @limits.dip, heights_of(@finder.scores), @finder.taken)
+  @taken = proof_only(@taken + @settled)
+  proof if @limits.count is none {
+    is_limited_by(
+      AllStreaks { list: @finder.taken },
+      heights[..last_settling(heights, @limits.dip) + 1],
+      @limits,
+      @taken,
+    )
+  }
+
+  replace(edit @settled, [])
+}
 
 // Ends the sequence, and returns every streak that's kept and hasn't been taken yet, in order.
 pub fn LimitedFinder.finish(take self) -> List<Streak> {
-  var settled = take @settled, best = take @best
+  claim is_limited_answer(heights_of(old @scores), old @limits, old @taken + result)
+  claim result.all(streak => streak.start < streak.end <= old @position)
+
+  spec heights = heights_of(@scores)
+  spec passed = heights_of(@finder.scores)
+  spec taken = @taken
+
+  limits = @limits
   offered = @finder.taken
-  choose((take @finder).finish(), @limits, edit settled, edit best, offered)
-  if @limits.count is none { settled } else { in_order(best) }
+  var settled = take @settled, best = take @best
+  last = (take @finder).finish()
+  proof mirrored_answer(heights, limits.dip, passed, offered + last)
+  prove are_apart(offered + last)
+  choose(last, limits, edit settled, edit best, offered)
+
+  spec shortlist = best.items()
+  kept = if limits.count is none { settled } else { in_order(best) }
+  proof if limits.count is some(count) {
+    sorted_best_are_choice(offered + last, limits, count, shortlist, kept)
+  }
+
+  proof is_limited_by(AllStreaks { list: offered + last }, heights, limits, taken + kept)
+  prove every streak in kept { (offered + last).has(streak) }
+  kept
 }
 
 // The depth of the dip after one more score, or none if that's too deep.

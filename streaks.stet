@@ -9,7 +9,7 @@ must not panic
 must terminate
 
 part answer, proofs/finder, proofs/links
-part limits, limited, shortlist, limited_answer, proofs/shortlist
+part limits, limited, shortlist, limited_answer, proofs/dips, proofs/shortlist
 
 // A maximal high-scoring stretch. Its items are items[start..end], so end is one past the last.
 pub data Streak { start: Size, end: Size, total: Int }
