@@ -24,7 +24,9 @@ pub fn find_in_scores(scores: [Int]) -> List<Streak> {
     any streak in result { is_unbeaten(scores, streak.total) }
   }
 
-  claim if succeeds { as_stretches(result) == slow_method(scores, 0, scores.size) }
+  claim if succeeds {
+    as_stretches(result) == slow_method(scores, none, 0, scores.size)
+  }
 
   // It fails only if there's a total that it couldn't return.
   claim succeeds == is_unbeaten(scores, Int.max_value())
@@ -42,7 +44,7 @@ pub fn find_in_scores(scores: [Int]) -> List<Streak> {
   prove scores.map(score => score) == scores
   proof totals_are_climbs(scores)
   found = streaks.find(scores, score => score)
-  proof agrees_with_slow_method(scores, found)
+  proof agrees_with_slow_method(scores, none, found)
   proof all_are_high_scoring(scores, found)
   proof has_a_best_stretch(scores, found)
   found
@@ -71,7 +73,7 @@ pub type Step = push(Int) | take_settled
 // However the scores are fed in and the streaks taken, they add up to the slow method's answer for
 // the scores that were accepted.
 pub fn feed_gradually(steps: [Step]) -> (List<Int>, List<Streak>) {
-  claim as_stretches(result.1) == slow_method(result.0, 0, result.0.size)
+  claim as_stretches(result.1) == slow_method(result.0, none, 0, result.0.size)
 
   var finder = Finder.new(), accepted = List<Int>(), found = List<Streak>()
   for step in steps {
@@ -87,7 +89,7 @@ pub fn feed_gradually(steps: [Step]) -> (List<Int>, List<Streak>) {
   }
 
   found.append(finder.finish())
-  proof agrees_with_slow_method(accepted, found)
+  proof agrees_with_slow_method(accepted, none, found)
   (accepted, found)
 }
 
@@ -159,15 +161,15 @@ proof fn all_are_high_scoring(scores: [Int], found: [Streak]) {
 }
 
 proof fn has_a_best_stretch(scores: [Int], found: [Streak]) {
-  require as_stretches(found) == slow_method(scores, 0, scores.size)
+  require as_stretches(found) == slow_method(scores, none, 0, scores.size)
   claim if scores.any(score => score > 0) {
     any streak in found { is_unbeaten(scores, streak.total) }
   }
 
   if scores.find_where(score => score > 0) is some(at) {
-    best = best_stretch(scores, 0, scores.size)
+    best = best_stretch(scores, none, 0, scores.size)
     prove 0 < stretch(scores, at, at + 1).total <= best.total
-    prove found[slow_method(scores, 0, best.start).size].total == best.total
+    prove found[slow_method(scores, none, 0, best.start).size].total == best.total
   }
 }
 
