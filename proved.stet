@@ -1,7 +1,16 @@
 // The package's promises, put in plain sums of the scores, and proved of real calls. This file is
 // only here for its proofs, and the package's users can't import it.
-import ./slow_method { agrees_with_slow_method, as_stretches, best_stretch, slow_method, stretch }
-import ./streaks { Finder, Overflow, Streak, covers, heights_of, is_answer, last_lowest, rises }
+import ./slow_method {
+  agrees_with_slow_method, allowed_unless_too_deep, as_stretches, best_stretch, dips_too_deep,
+  slow_method, stretch,
+}
+import ./streaks {
+  AllStreaks, Finder, LimitedFinder, Limits, Overflow, Streak, are_best, are_in_order, covers,
+  heights_of, is_allowed, is_allowed_answer, is_answer, is_choice, is_limited_answer, last_lowest,
+  overflows_within, reaching, rises,
+}
+
+part proved_limits
 
 // Scoring each number as itself covers every sequence that a score function could give.
 pub fn find_in_scores(scores: [Int]) -> List<Streak> {
