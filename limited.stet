@@ -77,7 +77,8 @@ pub type LimitedFinder {
 const cliff = Int.min_value()
 
 pub fn LimitedFinder.new(limits: Limits) -> LimitedFinder {
-  claim result.scores == [] and result.taken == [] and identical(result.limits, limits)
+  claim result.position == 0 and result.scores == [] and result.taken == []
+  claim identical(result.limits, limits)
 
   LimitedFinder {
     limits,
@@ -95,6 +96,7 @@ pub fn LimitedFinder.new(limits: Limits) -> LimitedFinder {
 // Adds the next item's score. A score that's refused changes nothing.
 pub fn LimitedFinder.push(edit self, score: Int) fails Overflow {
   claim if succeeds { @scores == old @scores + [score] and @taken == old @taken }
+  claim if succeeds { @position == old @position + 1 }
   claim identical(@limits, old @limits)
   claim fails
     == (overflows_within(heights_of(old @scores + [score]), @limits.dip, old @position + 1)
@@ -144,7 +146,7 @@ pub fn LimitedFinder.take_settled(edit self) -> List<Streak> {
     result == []
   }
 
-  claim result.all(streak => streak.start < streak.end <= @position)
+  claim @position == old @position and result.all(streak => streak.start < streak.end <= @position)
 
   // It keeps no record of them.
   claim @settled == []

@@ -40,3 +40,12 @@ stet prove > said.txt 2>&1 || complain "A careful caller can't be proved:"
 sed 's/streak\.end - 1/streak.end/' "$package/test/user/careful.txt" > src/main.stet
 if stet prove > said.txt 2>&1; then complain "An index past the end was accepted:"; fi
 grep -q "Can't prove .streak.end < words.size" said.txt || complain "It failed for another reason:"
+
+# Limits.new refuses a negative limit, and there's no way around it that could panic instead.
+for statement in '_ = Limits { dip: n, least_total: 1, count: none }' \
+  '_ = Limits { ..Limits(), count: n }' 'var limits = Limits(); limits.dip = n'; do
+  printf 'import local/streaks { Limits }\nfn main() { n = Env.args().size - 1; %s }\n' \
+    "$statement" > src/main.stet
+  if stet check > said.txt 2>&1; then complain "A caller can set a limit by: $statement"; fi
+  grep -q -e readonly -e private said.txt || complain "It was refused for another reason:"
+done

@@ -1,5 +1,5 @@
 // The main.stet of a user who rules out every panic. test/user.sh proves it in a project of its own.
-import local/streaks { Finder, Streak }
+import local/streaks { Finder, LimitedFinder, Limits, Streak, heights_of, is_answer }
 
 must not panic
 must terminate
@@ -50,10 +50,40 @@ fn print_gradually(scores: [Int]) {
   for streak in finder.finish() { Console.print("{scores[streak.start..streak.end]}") }
 }
 
+// A Finder has no limits, wherever it came from, so it always gives the whole answer.
+fn close(take finder: Finder) -> List<Streak> {
+  claim is_answer(heights_of(old finder.scores), old finder.taken + result)
+
+  finder.finish()
+}
+
+// The limits come from outside, so they may be negative.
+fn print_best_words(words: [Word], dip: Int, count: Int) {
+  found = streaks.find_limited(words, word => {
+    Log.line("scoring {word.text}")
+    word.weight
+  }, Limits(dip: dip, count: count))
+
+  for streak in found { Console.print("{words[streak.start].text} {words[streak.end - 1].text}") }
+}
+
+fn print_gradually_with_limits(scores: [Int], limits: Limits) {
+  var finder = LimitedFinder.new(limits)
+  for score in scores {
+    finder.push(score)
+    for streak in finder.take_settled() { Console.print("{scores[streak.start..streak.end]}") }
+  }
+
+  for streak in finder.finish() { Console.print("{scores[streak.start..streak.end]}") }
+}
+
 fn main() {
   print_gc_rich_regions("ATGCGAGCTTATCC")
   print_first_and_last([Word { text: "heron", weight: 2 }])
   print_rallies([3, 5, 4, 6])
   _ = vowel_rich_runs([Word { text: "eager", weight: 0 }])
   print_gradually([4, -5, 3])
+  _ = close(Finder.new())
+  print_best_words([Word { text: "heron", weight: 2 }], Env.args().size - 1, 3)
+  print_gradually_with_limits([4, -2, 3], Limits(dip: 1, least_total: 4))
 }
