@@ -27,7 +27,7 @@ limit, every stretch is.
    streaks that are remembered stay in proportion to it, and a huge count costs nothing in advance.
 10. No call panics or loops forever, and a caller can prove that a streak's items are in range.
 11. Streaks settle as soon as no allowed stretch that ends at the latest item has a positive total.
-    `take_settled` hands over exactly the settled ones that reach the least total, and a Finder keeps
+    `take_settled` hands over exactly the settled ones that reach the least total, and a finder keeps
     no record of those. With a count it hands over none, and they all come at the finish.
 12. An `Overflow` names the first item that can't be accepted. A refused score changes nothing, and
     takes no position.

@@ -19,7 +19,7 @@ GCGAGC at 2 totals 7
 CC at 12 totals 4
 ```
 
-A `Streak` has a `start`, an `end` and a `total`. Positions count from 0, and `end` is one past its last item. Every gain is in some streak, if only by itself, so filter by `total` to keep the strong ones. A loss is bridged only if the gains on both sides outweigh it, so the scores `2, -2, 2` make two streaks.
+A `Streak` has a `start`, an `end` and a `total`. Positions count from 0, and `end` is one past its last item. Every gain is in some streak, if only by itself, so give a least total to keep just the strong ones (see Limits). A loss is bridged only if the gains on both sides outweigh it, so the scores `2, -2, 2` make two streaks.
 
 Positions count the items that you passed, and a Str is sliced by bytes. So if you scored `text.char_list()`, slice that list and not the text. If you scored `text.bytes`, give all the bytes of a character the same score, or a streak may cut one in two, and slicing the text there panics.
 
@@ -57,13 +57,67 @@ Streaks settle whenever the running total falls back to its lowest point. If you
 
 demo/main.stet is a longer example, which also picks an article out of a page's clutter.
 
+## Limits
+
+To get a few real regions, give any of three limits to `find_limited`, or to a `LimitedFinder`. They're fixed when the search starts, and apply in this order.
+
+| Limit | What it does |
+|-|-|
+| `dip` | Keeps neighbors apart. A stretch is *allowed* unless some run of items within it loses more than this in total. The streaks are then found among allowed stretches only, so gains within a deeper dip are streaks of their own. |
+| `least_total` | Keeps only the streaks that total at least this. A value of 1 or less keeps them all. |
+| `count` | Of those, keeps only this many, with the highest totals and the earlier on ties. They still come in order of position. A huge count costs nothing in advance. |
+
+```stet
+import local/streaks { LimitedFinder, Limits }
+
+fn gc_score(base: u8) -> Int { if base is 'G' | 'C' { 2 } else { -3 } }
+
+fn main() {
+  dna = "GCGCGCATAGCGGCGCCTATTACATTAAGCCG"
+  for streak in streaks.find_limited(dna.bytes, gc_score, Limits(dip: 6, least_total: 5, count: 2)) {
+    Console.print("{dna[streak.start..streak.end]} at {streak.start} totals {streak.total}")
+  }
+
+  var finder = LimitedFinder.new(Limits(dip: 6, least_total: 5))
+  for base in dna.bytes {
+    finder.push(gc_score(base))
+    for streak in finder.take_settled() { Console.print("settled: {streak.start}..{streak.end}") }
+  }
+
+  for streak in finder.finish() { Console.print("at the end: {streak.start}..{streak.end}") }
+}
+```
+```text
+GCGCGC at 0 totals 12
+GCGGCGCC at 9 totals 16
+settled: 0..6
+settled: 9..17
+at the end: 28..32
+```
+
+Without the dip limit, the first two would be one streak, and without the least total, the lone C at 22 would be another.
+
+`Limits(…)` fails with `NegativeLimit` if the dip limit or the count is negative, so that happens before any item is scored. A `LimitedFinder` has the same calls as a `Finder`. These are the promises that each limit changes:
+
+| Without limits | With a dip limit | With a least total | With a count |
+|-|-|-|-|
+| The streaks are the slow method's, and every gain is in one | They're the slow method's over allowed stretches | The weaker ones are left out | All but the best are left out |
+| A best stretch of the whole sequence is among them | A best allowed stretch is | Unless none is kept | Unless none is kept |
+| They settle at the lowest point | They settle once no allowed stretch that ends at the latest item has a positive total | No change | No change |
+| `take_settled` hands over all that have settled | No change | Only those that reach it | None, since a later streak could displace them. They all come at the finish |
+| A total that's too large is an overflow | Only an allowed stretch's is | No change | No change |
+| Time is linear | No change | No change | Times the count's logarithm, at most |
+| Memory follows the streaks not yet taken, and the longest wait to settle | The waits can only be shorter | A settled streak that misses it is forgotten at once | No more settled streaks than that are remembered |
+
+Whatever the limits, the streaks come in order and never overlap, each has its true total, trimming either end would lower it, and positions count from the start of the whole sequence. Feeding scores in gradually gives the same streaks as passing them all at once.
+
 ## Overflow
 
-A score can be any Int. If a streak's total would exceed the largest Int, `find` or `push` fails with `Overflow { position }`, which names the item that made it too large. Losses never overflow, however many there are. A Finder also fails that way once it has accepted 2^56 scores, since a position can't be any larger. A `push` that fails leaves the Finder as it was, so its score takes no position. If you carry on, push 0 in its place to keep the positions in step with your items.
+A score can be any Int. If a streak's total would exceed the largest Int, `find` or `push` fails with `Overflow { position }`, which names the item that made it too large. Losses never overflow, however many there are. A Finder also fails that way once it has accepted 2^56 scores, since a position can't be any larger. A `push` that fails leaves the Finder as it was, so its score takes no position. If you carry on, push 0 in its place to keep the positions in step with your items. All of this goes for `find_limited` and a `LimitedFinder` too, even if the least total or the count would have left that streak out.
 
 ## What's proved
 
-For every sequence of scores (proved.stet, and the claims in streaks.stet):
+For every sequence of scores, with no limits (proved.stet, and the claims in streaks.stet):
 
 - The streaks come in order and never overlap. Each has its true total, which is positive, and trimming either end would lower it.
 - If any item scores above zero, a best stretch of the whole sequence is among them.
@@ -75,15 +129,27 @@ For every sequence of scores (proved.stet, and the claims in streaks.stet):
 - The searches along the back links look at no more than two records for each score, all told. One `push` can look at many.
 - A Finder, which `find` also uses, holds at most one record for each score. After `take_settled`, that's at most one for each score since the last lowest point.
 
+For every sequence of scores and any limits (proved_limits.stet, and the claims in limited.stet and limits.stet):
+
+- With only a dip limit, the streaks are exactly the slow method's over allowed stretches.
+- The least total and the count only choose among those, and never alter one. What's kept is in order, reaches the least total and is within the count. A streak that reaches the least total is left out only if the count is used up by streaks that total more, or the same and come earlier.
+- So no streak contains too deep a dip, none that's left out totals more than one that's kept, and if any is kept, a best allowed stretch is.
+- A LimitedFinder gives the same streaks as `find_limited`, no matter when they're taken.
+- After `take_settled`, exactly the settled streaks that reach the least total have been handed over. With a count, it returns none.
+- `find_limited` and `push` fail as above, counting only allowed stretches. `Limits(…)` fails exactly when the dip limit or the count is negative.
+- Every call ends, none panics, and a caller can prove that a streak's items are in range.
+- Between calls, a LimitedFinder holds the settled streaks that it keeps and hasn't handed over, which are no more than any count, and at most one record for each score since they last settled.
+
 Where the proofs stop:
 
-- `find` is proved here for Int items that are their own scores. Your own program's proofs check what they rely on again, for your items and your score function.
+- `find` and `find_limited` are proved here for Int items that are their own scores. Your own program's proofs check what they rely on again, for your items and your score function.
 - Your score function's own time, memory and panics aren't covered, and nor is running out of memory.
-- The claims about searches and records rest on a count that the search loop keeps, and on the sizes of two lists. They wouldn't notice other work, or a list's spare room, so linear time and memory as a whole are only tested.
+- The claims about searches and records rest on a count that the search loop keeps, and on the sizes of lists. They wouldn't notice other work, or a list's spare room, so linear time and memory as a whole are only tested.
 
 ## What's only tested
 
-- That `find` works on other types of item, and scores each one once, in order, stopping at an overflow.
+- That `find` and `find_limited` work on other types of item, and score each one once, in order, stopping at an overflow.
 - Linear time and memory. test/large.stet runs 4 million items through `find` and a Finder, in six shapes, including one that takes quadratic time without back links, and one full of zeros and ties. It fails if a run takes over a second plus 2 µs an item, or over 1 MiB plus 400 bytes an item. `find` has taken 4 to 60 ns an item, depending on the shape and the machine.
 - That a Finder whose streaks are taken as it goes stays small in bytes. The same script gives one 16 million scores, under a limit of 1 MiB.
-- What a new user sees. test/user.sh adds the package to a new project, expects no warning, runs the examples above, and proves five callers under `must not panic`.
+- Time and memory with limits, including the count's logarithm. The same script runs 16 million scores under 1 MiB with a least total or a small count, keeps the best million of two million rising streaks, and runs a dip that's 4 million items long, all within the time limit above.
+- What a new user sees. test/user.sh adds the package to a new project, expects no warning, runs the examples above, proves eight callers under `must not panic`, and checks that a negative limit can't be set directly.
