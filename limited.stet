@@ -116,16 +116,13 @@ pub fn LimitedFinder.push(edit self, score: Int) fails Overflow {
     follows_cliff(heights, @limits.dip, passed, @cut, @depth, score)
   }
 
-  prove heights_of(@scores + [score]) == heights + [heights[@position] + score]
   prove heights_of(@finder.scores + [score]) == passed + [passed[@position] + score]
-  prove heights_of(@finder.scores + [cliff]) == passed + [passed[@position] + cliff]
 
   @finder.push(if depth is none { cliff } else { score })
   @depth = depth else 0
   @position = @finder.position
   @scores = proof_only(@scores + [score])
   @cut = proof_only(if depth is none { @position } else { @cut })
-  prove follows(heights_of(@scores), @limits.dip, heights_of(@finder.scores), @cut, @depth)
   proof settle_together(heights_of(@scores), @limits.dip, heights_of(@finder.scores))
 
   offered = @finder.taken
@@ -171,15 +168,12 @@ pub fn LimitedFinder.finish(take self) -> List<Streak> {
   claim result.all(streak => streak.start < streak.end <= old @position)
 
   spec heights = heights_of(@scores)
-  spec passed = heights_of(@finder.scores)
   spec taken = @taken
 
   limits = @limits
   offered = @finder.taken
   var settled = take @settled, best = take @best
   last = (take @finder).finish()
-  proof mirrored_answer(heights, limits.dip, passed, offered + last)
-  prove are_apart(offered + last)
   choose(last, limits, edit settled, edit best, offered)
 
   spec shortlist = best.items()

@@ -99,7 +99,6 @@ pub fn feed_with_limits(steps: [Step], limits: Limits) -> (List<Streak>, List<St
     match step {
       :push(score) => {
         finder.push(score) catch _ { continue }
-        proof earlier_overflows_stay(accepted, limits.dip, score)
         accepted.push(score)
       }
       :take_settled => found.append(finder.take_settled())
@@ -107,25 +106,9 @@ pub fn feed_with_limits(steps: [Step], limits: Limits) -> (List<Streak>, List<St
   }
 
   found.append(finder.finish())
-  prove accepted.map(score => score) == accepted
   at_once = streaks.find_limited(accepted, score => score, limits)
   proof has_one_answer(accepted, limits, found, at_once)
   (found, at_once)
-}
-
-proof fn earlier_overflows_stay(scores: [Int], dip: Int?, score: Int) {
-  spec before = heights_of(scores)
-  spec after = heights_of(scores + [score])
-  claim every end in 0..scores.size + 1 {
-    overflows_within(after, dip, end) == overflows_within(before, dip, end)
-  }
-
-  prove after == before + [before[scores.size] + score]
-  prove every end in 0..scores.size + 1 {
-    every start in 0..end {
-      is_allowed(after, dip, start, end) == is_allowed(before, dip, start, end)
-    }
-  }
 }
 
 proof fn all_allowed_unless_too_deep(scores: [Int], dip: Int?) {
@@ -197,7 +180,6 @@ proof fn best_is_kept(scores: [Int], limits: Limits, kept: [Streak]) {
     prove all.has(as_stretches(kept)[0])
     prove best.total > 0
     prove all[slow_method(scores, limits.dip, 0, best.start).size] == best
-    prove is_unbeaten_within(scores, limits.dip, scores.size, best.total)
     prove any streak in kept { streak.total >= best.total }
   }
 }
@@ -221,12 +203,6 @@ proof fn has_one_answer(scores: [Int], limits: Limits, first: [Streak], second: 
   } by {
     agrees_with_slow_method(scores, limits.dip, one.list)
     agrees_with_slow_method(scores, limits.dip, other.list)
-    prove one.list.size == other.list.size
-    prove every at in 0..one.list.size { one.list[at] == other.list[at] } by {
-      prove as_stretches(one.list)[at] == as_stretches(other.list)[at]
-    }
-
-    prove one.list == other.list
     has_one_choice(one.list, limits, first, second)
   }
 }
@@ -240,7 +216,6 @@ proof fn has_one_choice(all: [Streak], limits: Limits, first: [Streak], second: 
     strong = reaching(all, limits.least_total)
     best_are_shared(strong, count, first, second)
     best_are_shared(strong, count, second, first)
-    same_members_sorted(first, second, (a, b) => a.start < b.start)
   }
 }
 
@@ -251,7 +226,6 @@ proof fn best_are_shared(all: [Streak], count: Int, first: [Streak], second: [St
   claim every streak in first { second.has(streak) }
 
   if first.first_where(streak => not second.has(streak)) is some(missing) {
-    prove second.size == count and every streak in second { first.has(streak) }
     pigeonhole(second, streak => streak, first)
   }
 }

@@ -34,12 +34,6 @@ fn choose(
     }
 
     spec earlier = reaching(offered + streaks[..at], least)
-    prove offered + streaks[..at + 1] == offered + streaks[..at] + [streak]
-    prove reaching(offered + streaks[..at + 1], least) == earlier + reaching([streak], least)
-    prove if is_next {
-      every other in offered + streaks[..at] { other.start < streak.start }
-    }
-
     prove if is_next {
       every other in earlier { other.start < streak.start }
     }
@@ -53,7 +47,7 @@ fn choose(
   }
 }
 
-// Adds a streak to the best, in place of the worst one if there are already count of them.
+// Adds a streak to the best. If there are already count of them, it has to displace the worst.
 fn offer(edit best: Heap<Streak>, streak: Streak, count: Limit, offered: ProofOnly<List<Streak>>) {
   claim if is_shortlist(offered, count, (old best).items())
       and every other in offered { other.start < streak.start } {

@@ -106,14 +106,12 @@ proof fn agrees_between(
   best = best_stretch(scores, dip, from, to)
   if best.total > 0 {
     best_rises(scores, dip, from, to)
-    allowed_unless_too_deep(scores, dip, best.start, best.end)
     prove covers(found, best.start, best.end)
     if found.find_where(streak => streak.start <= best.start and best.end <= streak.end)
         is some(index) {
       total_is_climb(scores, best.start, best.end)
       total_is_climb(scores, found[index].start, found[index].end)
       allowed_unless_too_deep(scores, dip, found[index].start, found[index].end)
-      prove not beats(stretch(scores, found[index].start, found[index].end), best)
 
       // The streak that contains the best stretch would beat it if it were any longer.
       prove found[index].start == best.start and found[index].end == best.end
@@ -123,7 +121,6 @@ proof fn agrees_between(
   } else if first < last {
     total_is_climb(scores, found[first].start, found[first].end)
     allowed_unless_too_deep(scores, dip, found[first].start, found[first].end)
-    prove not beats(stretch(scores, found[first].start, found[first].end), best)
   }
 }
 
@@ -139,13 +136,10 @@ proof fn best_rises(scores: [Int], dip: Int?, from: Int, to: Int) {
   prove every at in best.start + 1..best.end + 1 { heights[best.start] < heights[at] } by {
     total_is_climb(scores, at, best.end)
     prove not dips_too_deep(scores, dip, at, best.end)
-    prove not beats(stretch(scores, at, best.end), best)
   }
 
   prove every at in best.start..best.end { heights[at] < heights[best.end] } by {
     total_is_climb(scores, best.start, at)
-    prove not dips_too_deep(scores, dip, best.start, at)
-    prove not beats(stretch(scores, best.start, at), best)
   }
 }
 

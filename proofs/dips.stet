@@ -64,19 +64,14 @@ proof fn follows_score(
   claim overflows_at(passed_after, end) == overflows_within(after, dip, end)
 
   past_is_unchanged(heights, dip, after[end])
-  past_is_unchanged(passed, none, passed_after[end])
   prove is_in_step(after, dip, passed_after, cut)
-  prove every start in cut..end { is_allowed(after, dip, start, end) }
+
+  // No allowed stretch can gain by reaching back across the last cliff.
   prove every start in 0..cut {
     if is_allowed(after, dip, start, end) {
       is_allowed(after, dip, start, cut) and after[cut] <= after[start]
     }
   }
-
-  prove every start in 0..cut { not rises(passed_after, start, end) }
-  prove every start in cut..end { rises(passed_after, start, end) == rises(after, start, end) }
-  prove is_lowest(passed_after, end) == settles_at(after, dip, end)
-  prove mirrors(after, dip, passed_after)
 }
 
 // A score that makes the dip too deep settles everything, and so does the cliff in its place.
@@ -93,6 +88,8 @@ proof fn follows_cliff(heights: [Int], dip: Int?, passed: [Int], cut: Int, depth
 
   past_is_unchanged(heights, dip, after[end])
   past_is_unchanged(passed, none, passed_after[end])
+
+  // An allowed stretch has to start after the top of the dip, where every point is higher than end.
   prove every top in cut..end {
     if heights[top] - heights[end - 1] == depth {
       every start in 0..end {
@@ -122,11 +119,6 @@ proof fn past_is_unchanged(heights: [Int], dip: Int?, next: Int) {
   }
 }
 
-proof fn mirrored_answer(heights: [Int], dip: Int?, passed: [Int], found: [Streak]) {
-  require mirrors(heights, dip, passed), is_answer(passed, found)
-  claim is_allowed_answer(heights, dip, found)
-}
-
 // Whether a Finder has handed over every streak that has settled.
 spec fn is_drained(passed: [Int], taken: [Streak]) -> Bool {
   passed.size > 0 and is_answer(passed[..last_lowest(passed) + 1], taken)
@@ -135,9 +127,6 @@ spec fn is_drained(passed: [Int], taken: [Streak]) -> Bool {
 proof fn settle_together(heights: [Int], dip: Int?, passed: [Int]) {
   require mirrors(heights, dip, passed), heights.size > 0
   claim last_settling(heights, dip) == last_lowest(passed)
-
-  prove settles_at(heights, dip, last_lowest(passed))
-  prove is_lowest(passed, last_settling(heights, dip))
 }
 
 proof fn settled_answer(heights: [Int], dip: Int?, passed: [Int], taken: [Streak]) {
@@ -159,8 +148,4 @@ proof fn settled_answer(heights: [Int], dip: Int?, passed: [Int], taken: [Streak
 proof fn prefix_overflows(heights: [Int], dip: Int?, end: Int) {
   require 0 <= end < heights.size
   claim overflows_within(heights[..end + 1], dip, end) == overflows_within(heights, dip, end)
-
-  prove every start in 0..end {
-    is_allowed(heights[..end + 1], dip, start, end) == is_allowed(heights, dip, start, end)
-  }
 }

@@ -40,11 +40,7 @@ proof fn sorted_best_are_choice(
 
   claim is_choice(all, limits, kept)
 
-  permutation_distinct(kept, best, streak => streak.start)
-  permutation_size(kept, best)
-  permutation_has_same_items(kept, best)
   prove every streak in kept { all.has(streak) }
-  prove are_in_order(kept)
 }
 
 proof fn is_limited_by(all: AllStreaks, heights: [Int], limits: Limits, kept: [Streak]) {
