@@ -83,9 +83,10 @@ spec fn is_unbeaten_within(scores: [Int], dip: Int?, size: Int, total: Int) -> B
 }
 
 // However the scores are fed in and the streaks taken, they're the same as passing the accepted
-// scores all at once. This returns both.
-pub fn feed_with_limits(steps: [Step], limits: Limits) -> (List<Streak>, List<Streak>) {
-  claim succeeds and result.0 == result.1
+// scores all at once. This returns those scores, and both answers.
+pub fn feed_with_limits(steps: [Step], limits: Limits) -> (List<Int>, List<Streak>, List<Streak>) {
+  claim succeeds and result.1 == result.2
+  claim if succeeds { is_limited_slow_method(result.0, limits, result.1) }
 
   var finder = LimitedFinder.new(limits), accepted = List<Int>(), found = List<Streak>()
   for step in steps {
@@ -108,7 +109,8 @@ pub fn feed_with_limits(steps: [Step], limits: Limits) -> (List<Streak>, List<St
   found.append(finder.finish())
   at_once = streaks.find_limited(accepted, score => score, limits)
   proof has_one_answer(accepted, limits, found, at_once)
-  (found, at_once)
+  proof limited_agrees(accepted, limits, found)
+  (accepted, found, at_once)
 }
 
 proof fn all_allowed_unless_too_deep(scores: [Int], dip: Int?) {
