@@ -95,7 +95,7 @@ settled: 9..17
 at the end: 28..32
 ```
 
-Without the dip limit, the first two would be one streak, and without the least total, the lone C at 22 would be another.
+Without the dip limit, 0..6 and 9..17 would be one streak. The least total leaves out the lone C at 22, and the count leaves out 28..32.
 
 `Limits(…)` fails with `NegativeLimit` if the dip limit or the count is negative, so that happens before any item is scored. A `LimitedFinder` has the same calls as a `Finder`. These are the promises that each limit changes:
 
