@@ -1,11 +1,14 @@
 # Notes
 
 ## Open questions
-None.
+- If a run overflows partway through, should the items before that one be accepted, as they would be
+  one at a time? For now the whole run is refused, so that a call that fails still changes nothing
+  (rule 12). The `Overflow` tells the caller how many items would have fit.
 
 ## Rules that must always hold
-A stretch is *allowed* unless some run of items within it loses more than the dip limit. With no dip
-limit, every stretch is.
+A stretch is *allowed* unless some stretch within it loses more than the dip limit. With no dip
+limit, every stretch is. A *run* that's fed in is a score and a length, and stands for that many
+items with that score.
 1. The streaks come in order and never overlap, and each has its true total, which is positive.
 2. Trimming either end of a streak would lower its total.
 3. No streak is missed or cut short: they're the slow method's, which takes the best allowed stretch,
@@ -16,8 +19,8 @@ limit, every stretch is.
 5. If any item scores above zero, a best allowed stretch of the whole sequence is among the streaks,
    unless the least total or the count leaves none at all.
 6. A total or a position never wraps around. A score is refused only if it ends an allowed stretch
-   whose total is too large to return, or its position is. The least total and the count make no
-   difference to that.
+   whose total is too large to return, or its position is, and a run only if one of its items would
+   be. The least total and the count make no difference to that.
 7. With the same limits, feeding items in gradually gives the same streaks as passing them all at
    once, whenever they're taken.
 8. Time is linear in the number of items, whatever their scores, the dip limit and the least total.
@@ -29,11 +32,16 @@ limit, every stretch is.
 11. Streaks settle as soon as no allowed stretch that ends at the latest item has a positive total.
     `take_settled` hands over exactly the settled ones that reach the least total, and a finder keeps
     no record of those. With a count it hands over none, and they all come at the finish.
-12. An `Overflow` names the first item that can't be accepted. A refused score changes nothing, and
-    takes no position.
+12. An `Overflow` names the first item that can't be accepted, even within a run. A refused score or
+    run changes nothing, and takes no position.
 13. Limits are fixed when a search starts. A negative dip limit or count is refused before any item
     is scored.
-14. A program that gives no limits builds, answers and runs as it did before there were any.
+14. A program that gives no limits builds, answers and runs as it did before there were any. So does
+    one that feeds no runs.
+15. Feeding a run gives the same streaks as feeding its items one at a time, with any limits and
+    whenever they're taken. Positions count items, and not calls.
+16. A run costs as much time and memory as a single score, whatever its length.
+17. A run of length 0 adds nothing. A negative length is refused with an error.
 
 ## Other rules
 - A streak that only an overflowing score could change waits to settle like any other.
