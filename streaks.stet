@@ -25,6 +25,13 @@ Overflow is Shown {
   }
 }
 
+// A run was given this length, which is below zero.
+pub data NegativeLength { length: Int }
+
+NegativeLength is Shown {
+  fn text(self) -> Text { "the length of a run is {@length}, but it can't be negative" }
+}
+
 // Returns every streak, in order. It calls score once for each item, from first to last.
 pub fn find<T>(items: [T], score: fn(T) -> Int) -> List<Streak> fails Overflow {
   spec heights = heights_of(items.map(score))
@@ -54,9 +61,9 @@ pub fn find<T>(items: [T], score: fn(T) -> Int) -> List<Streak> fails Overflow {
   finder.finish()
 }
 
-// Finds the streaks of a sequence whose scores arrive one at a time.
+// Finds the streaks of a sequence whose scores arrive one at a time, or in runs.
 pub type Finder {
-  pub readonly position: Size,  // How many scores it has accepted.
+  pub readonly position: Size,  // How many items it has accepted.
 
   // The running total, counted from its lowest point so far. Counting from there means that it
   // overflows only when a streak's total does, however large the losses are.
@@ -84,6 +91,7 @@ pub type Finder {
   claim @taken.size + @settled.size + @candidates.size <= @position
 
 type Level = Int where it >= 0
+type RunLength = Int where it >= 1
 
 // A link that's kept as a distance can only lead backward, so a search along the links has to end.
 type Distance = Int where it >= 1
@@ -123,17 +131,33 @@ pub fn Finder.push(edit self, score: Int) fails Overflow {
   claim if fails { identical(self, old self) }
   claim if fails Overflow(overflow) { overflow.position == old @position }
 
+  @add_run(score, 1)
+}
+
+// Adds length items that all have this score, at the cost of one. If any of them would be refused,
+// the Overflow names the first, and the whole run changes nothing.
+pub fn Finder.push_run(edit self, score: Int, length: Int) fails Overflow | NegativeLength {
+  if length < 0 { fail NegativeLength { length } }
+  if length > 0 { @add_run(score, length) }
+}
+
+// No streak starts or ends partway through a run, so it's one gain or loss that's several items
+// wide. This is inline so that push doesn't pay for the length.
+inline fn Finder.add_run(edit self, score: Int, length: RunLength) fails Overflow {
   spec heights = heights_of(@scores)
   spec floor = heights[@position] - @level
   spec next = heights[@position] + score
   spec found = streaks_so_far(@taken, @settled, @candidates)
   proof still_sound(heights, next, floor, @candidates)
 
-  level = @level.checked_add(score) else fail Overflow { position: @position }
-  @position = Size.of(@position + 1) else fail Overflow { position: @position }
+  level = level_after(@level, score, length) else fail first_overflow(@position, @level, score)
+  if @position > Size.largest() - length { fail first_overflow(@position, @level, score) }
+
+  start = @position
+  @position += length
   @scores = proof_only(@scores + [score])
   if score > 0 {
-    visits = add_gain(edit @candidates, @position, @level, level, @scores)
+    visits = add_gain(edit @candidates, start, @position, @level, level, @scores)
     @visits = proof_only(@visits + visits)
 
     spec kept = @taken.size + @settled.size + @candidates.size - 1
@@ -148,6 +172,21 @@ pub fn Finder.push(edit self, score: Int) fails Overflow {
   }
 
   @level = max(level, 0)
+}
+
+// The level after a run, or none if that's too large. At or below 0, it's a new lowest point.
+fn level_after(level: Level, score: Int, length: RunLength) -> Int? {
+  // A loss that doesn't fit in an Int outweighs any level.
+  total = score.checked_mul(length) else return if score < 0 { 0 } else { none }
+  level.checked_add(total)
+}
+
+// Names the first item that would be refused, if every one from position on had this score. As a
+// method, this would stop the compiler from keeping a Finder in registers, and slow every push.
+fn first_overflow(position: Size, level: Level, score: Int) -> Overflow {
+  var room = Size.largest() - position
+  if score > 0 { room = min(room, (Int.max_value() - level) / score) }
+  Overflow { position: position + room }
 }
 
 // Removes and returns the streaks that have settled, in order. A streak settles once the running
@@ -177,18 +216,17 @@ pub fn Finder.finish(take self) -> List<Streak> {
   streaks
 }
 
-// Adds the candidate that ends with a gain, which raised the level from before to after. It absorbs
-// each earlier candidate that starts lower and ends lower, along with all that lie between. For the
-// proofs, it returns how many candidates it looked at.
+// Adds the candidate that ends with the gains at first..end, which raised the level from before to
+// after. It absorbs each earlier candidate that starts lower and ends lower, along with all that
+// lie between. For the proofs, it returns how many candidates it looked at.
 fn add_gain(
   edit candidates: List<Candidate>,
+  first: Size,
   end: Size,
   before: Level,
   after: Level,
   scores: ProofOnly<List<Int>>,
 ) -> ProofOnly<Int> {
-  require end > 0
-
   spec heights = heights_of(scores)
   spec floor = heights[scores.size] - after
 
@@ -221,7 +259,7 @@ fn add_gain(
   // The count is kept by hand, so this says that it takes in each candidate that left the chain.
   claim result >= whole_chain_size(old candidates) - whole_chain_size(candidates) + 1
 
-  var start = end - 1, low = before, kept = candidates.size
+  var start = first, low = before, kept = candidates.size
   var link = last_index(candidates)
   spec var visits = 0
 
