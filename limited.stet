@@ -42,10 +42,11 @@ pub fn find_limited<T>(items: [T], score: fn(T) -> Int, limits: Limits) -> List<
   finder.finish()
 }
 
-// Finds the streaks that the limits keep, in a sequence whose scores arrive one at a time.
+// Finds the streaks that the limits keep, in a sequence whose scores arrive one at a time, or in
+// runs.
 pub type LimitedFinder {
   pub readonly limits: Limits,
-  pub readonly position: Size,  // How many scores it has accepted.
+  pub readonly position: Size,  // How many items it has accepted.
 
   finder: Finder,
 
@@ -94,7 +95,7 @@ pub fn LimitedFinder.new(limits: Limits) -> LimitedFinder {
 }
 
 // Adds the next item's score. A score that's refused changes nothing.
-pub fn LimitedFinder.push(edit self, score: Int) fails Overflow {
+pub inline fn LimitedFinder.push(edit self, score: Int) fails Overflow {
   claim if succeeds { @scores == old @scores + [score] and @taken == old @taken }
   claim if succeeds { @position == old @position + 1 }
   claim identical(@limits, old @limits)
@@ -104,12 +105,25 @@ pub fn LimitedFinder.push(edit self, score: Int) fails Overflow {
   claim if fails { identical(self, old self) }
   claim if fails Overflow(overflow) { overflow.position == old @position }
 
+  @add_run(score, 1)
+}
+
+// Adds length items that all have this score, at the cost of one. If any of them would be refused,
+// the Overflow names the first, and the whole run changes nothing.
+pub fn LimitedFinder.push_run(edit self, score: Int, length: Int) fails Overflow | NegativeLength {
+  if length < 0 { fail NegativeLength { length } }
+  if length > 0 { @add_run(score, length) }
+}
+
+// This is inline so that push doesn't pay for the length. That makes push too large for the
+// compiler to inline unasked.
+inline fn LimitedFinder.add_run(edit self, score: Int, length: RunLength) fails Overflow {
   spec heights = heights_of(@scores)
   spec passed = heights_of(@finder.scores)
 
-  // The score that first makes a dip too deep ends at the dip's lowest point. So a stretch that
+  // The run that first makes a dip too deep ends at the dip's lowest point. So a stretch that
   // starts within the dip can't gain by crossing it, and one that starts earlier isn't allowed to.
-  depth = deepen(@depth, score, @limits.dip)
+  depth = deepen(@depth, i128(score) * length, @limits.dip)
   proof if depth is some(deeper) {
     follows_score(heights, @limits.dip, passed, @cut, @depth, score, deeper)
   } else {
@@ -118,7 +132,7 @@ pub fn LimitedFinder.push(edit self, score: Int) fails Overflow {
 
   prove heights_of(@finder.scores + [score]) == passed + [passed[@position] + score]
 
-  @finder.push(if depth is none { cliff } else { score })
+  @finder.add_run(if depth is none { cliff } else { score }, length)
   @depth = depth else 0
   @position = @finder.position
   @scores = proof_only(@scores + [score])
@@ -187,8 +201,8 @@ pub fn LimitedFinder.finish(take self) -> List<Streak> {
   kept
 }
 
-// The depth of the dip after one more score, or none if that's too deep.
-fn deepen(depth: Limit, score: Int, dip: Limit?) -> Limit? {
+// The depth of the dip after a run with this total, or none if that's too deep.
+fn deepen(depth: Limit, total: i128, dip: Limit?) -> Limit? {
   limit = dip else return 0
-  if score < depth - limit { none } else { max(depth - score, 0) }
+  if total < depth - limit { none } else { Int(max(depth - total, 0)) }
 }

@@ -1,5 +1,5 @@
 // Examples of runs of equal scores, as a user of the package would feed them.
-import streaks { Finder, NegativeLength, Overflow, Streak }
+import streaks { Finder, LimitedFinder, Limits, NegativeLength, Overflow, Streak }
 
 const most = Int.max_value()
 const least = Int.min_value()
@@ -85,6 +85,68 @@ test "runs can use up every position, and no more" {
   expect as_tuples(finder.finish()) == [(last_position - 2, last_position, 2)]
 }
 
+fn fed_with_limits(runs: [(Int, Int)], limits: Limits) -> LimitedFinder {
+  var finder = LimitedFinder.new(limits)
+  for (score, length) in runs { finder.push_run(score, length) }
+  finder
+}
+
+test "a dip limit of 0 bridges runs of zeros" {
+  var finder = fed_with_limits([(0, 4), (1, 3), (0, 2)], Limits(dip: 0))
+  finder.push(1)
+  finder.push_run(0, 5)
+  expect finder.position == 15
+  expect as_tuples(finder.finish()) == [(4, 10, 4)]
+}
+
+test "with limits too, a length of 0 adds nothing, and a negative one is refused" {
+  score = each(-9, 0, 9, least, most)
+  var finder = LimitedFinder.new(Limits(dip: each(none, 0)))
+  finder.push(5)
+  finder.push_run(score, 0)
+  expect finder.push_run(score, -1) fails NegativeLength { length: -1 }
+  finder.push(1)
+  expect finder.position == 2
+  expect as_tuples(finder.finish()) == [(0, 2, 6)]
+}
+
+fn found_after_ten(runs: [(Int, Int)], limits: Limits) -> List<(Int, Int, Int)> {
+  var finder = LimitedFinder.new(limits)
+  finder.push(10)
+  for (score, length) in runs { finder.push_run(score, length) }
+  as_tuples(finder.finish())
+}
+
+test "a dip takes in every item of its runs" {
+  expect found_after_ten([(-1, 3), (2, 4)], Limits(dip: 3)) == [(0, 8, 15)]
+
+  deeper = [(-1, 2), (-1, 2), (2, 4)]
+  expect found_after_ten(deeper, Limits(dip: 3)) == [(0, 1, 10), (5, 9, 8)]
+  expect found_after_ten(deeper, Limits(dip: 3, least_total: 9)) == [(0, 1, 10)]
+}
+
+test "a dip of a trillion items" {
+  runs = [(2, trillion), (-1, trillion), (3, trillion)]
+  expect as_tuples(fed_with_limits(runs, Limits(dip: trillion)).finish())
+    == [(0, 3 * trillion, 4 * trillion)]
+  expect as_tuples(fed_with_limits(runs, Limits(dip: trillion - 1)).finish())
+    == [(0, trillion, 2 * trillion), (2 * trillion, 3 * trillion, 3 * trillion)]
+}
+
+test "a loss that doesn't fit in an Int is deeper than any dip limit" {
+  finder = fed_with_limits([(most, 1), (least, trillion), (most, 1)], Limits(dip: most))
+  expect as_tuples(finder.finish()) == [(0, 1, most), (trillion + 1, trillion + 2, most)]
+}
+
+test "a refused run leaves the dip as it was" {
+  var finder = fed_with_limits([(10, 1), (-1, 3)], Limits(dip: 3))
+  expect finder.push_run(most, most) fails Overflow { position: 4 }
+  expect finder.push_run(-1, most) fails Overflow(e) and e.position == last_position
+  expect finder.take_settled() == []
+  finder.push(-1)
+  expect as_tuples(finder.take_settled()) == [(0, 1, 10)]
+}
+
 // Scores near the ends of an Int make some runs overflow partway through.
 type SmallScore = Int where -4 <= it <= 3
 type SmallLength = Int where 0 <= it <= 6
@@ -111,6 +173,42 @@ test "a run does what its items do one at a time" (steps: List<Step>, is_nearly_
   for step in steps {
     if step.as_run() is some((score, length)) {
       by_items = after_items(copy by_items, score, length) catch overflow {
+        expect by_runs.push_run(score, length) fails Overflow(e) and e == overflow
+        continue
+      }
+
+      by_runs.push_run(score, length)
+    } else {
+      expect by_runs.take_settled() == by_items.take_settled()
+    }
+
+    expect by_runs.position == by_items.position
+  }
+
+  expect by_runs.finish() == by_items.finish()
+}
+
+fn limited_after_items(take finder: LimitedFinder, score: Int, length: Int) -> LimitedFinder {
+  for _ in 0..length { finder.push(score) }
+  finder
+}
+
+type SmallLimit = Int where 0 <= it <= 12
+
+test "with limits, a run does what its items do one at a time" (
+  steps: List<Step>,
+  is_nearly_full: Bool,
+  dip: SmallLimit?,
+  is_dip_huge: Bool,
+  least_total: SmallLimit,
+  count: SmallLimit?,
+) {
+  limits = Limits(dip.map(n => if is_dip_huge { n * (most / 12) } else { n }), least_total, count)
+  var by_runs = fed_with_limits([(0, if is_nearly_full { last_position - 20 } else { 0 })], limits)
+  var by_items = copy by_runs
+  for step in steps {
+    if step.as_run() is some((score, length)) {
+      by_items = limited_after_items(copy by_items, score, length) catch overflow {
         expect by_runs.push_run(score, length) fails Overflow(e) and e == overflow
         continue
       }

@@ -93,7 +93,8 @@ fn final_streaks(scores: [Int], dip: Int? = none) -> List<Stretch> {
 }
 
 type Score = Int where -4 <= it <= 3
-type Step = push(Score) | take_settled
+type Length = Int where 0 <= it <= 4
+type Step = push(Score) | push_run(Score, Length) | take_settled
 
 test "take_settled has handed over just the streaks that are final" (steps: List<Step>) {
   var finder = Finder.new(), scores = List<Int>(), taken = List<Streak>()
@@ -102,6 +103,10 @@ test "take_settled has handed over just the streaks that are final" (steps: List
       :push(score) => {
         finder.push(score)
         scores.push(score)
+      }
+      :push_run(score, length) => {
+        finder.push_run(score, length)
+        scores.grow_by(length, score)
       }
       :take_settled => {
         taken.append(finder.take_settled())
@@ -182,6 +187,10 @@ test "a limited finder hands over just the final streaks that it keeps, and the 
       :push(score) => {
         finder.push(score)
         scores.push(score)
+      }
+      :push_run(score, length) => {
+        finder.push_run(score, length)
+        scores.grow_by(length, score)
       }
       :take_settled => {
         taken.append(finder.take_settled())
