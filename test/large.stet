@@ -20,13 +20,22 @@ fn run_limited<E: Copy>(
   memory: Int,
   work: concurrent fn() -> List<Streak> fails E,
 ) -> List<Streak> {
-  limits = tasks.Limits { cpu: :total(time_per_item * size + 1s), memory }
+  run_within("{shape}: {size} items", time_per_item * size + 1s, memory, work)
+}
+
+fn run_within<E: Copy>(
+  shape: Str,
+  time: Duration,
+  memory: Int,
+  work: concurrent fn() -> List<Streak> fails E,
+) -> List<Streak> {
+  limits = tasks.Limits { cpu: :total(time), memory }
   start = Clock.monotonic()
   found = tasks.isolated(limits: limits, () => work()) catch tasks.StopReport(report) {
     fail OverLimit { shape, report: "{report}" }
   }
 
-  Console.print("{shape}: {size} items in {Clock.monotonic() - start}")
+  Console.print("{shape} in {Clock.monotonic() - start}")
   found
 }
 
@@ -186,6 +195,50 @@ fn check_long_dip(pairs: Int) {
   check_limits("too deep", scores, Limits(dip: pairs, least_total: 2), memory, ends)
 }
 
+// Feeds a million pairs of runs, in which each gain is this many items and each loss twice as many.
+fn feed_pairs_of_runs(length: Int) -> List<Streak> {
+  var finder = LimitedFinder.new(Limits(count: 2))
+  for _ in 0..1_000_000 {
+    finder.push_run(1, length)
+    finder.push_run(-1, 2 * length)
+  }
+
+  if finder.position != 3_000_000 * length { fail WrongAnswer { shape: "pairs of runs" } }
+  finder.finish()
+}
+
+// Feeds three runs of this length, to a Finder and then to one whose dip limit the loss exceeds.
+fn feed_three_runs(length: Int) -> List<Streak> {
+  var finder = Finder.new(), limited = LimitedFinder.new(Limits(dip: length - 1))
+  for score in [2, -1, 3] {
+    finder.push_run(score, length)
+    limited.push_run(score, length)
+  }
+
+  finder.finish() + limited.finish()
+}
+
+// Each of these gets a second and 1 MiB, however many items its runs stand for.
+fn check_runs() {
+  for length in [10, 1_000, 1_000_000_000] {
+    shape = "a million pairs of runs of {length}"
+    found = run_within(shape, 1s, small_memory, () => feed_pairs_of_runs(length))
+    if found != [run_at(0, length, 1), run_at(3, length, 1)] { fail WrongAnswer { shape } }
+  }
+
+  for length in [10, 1_000_000_000_000] {
+    shape = "three runs of {length}"
+    found = run_within(shape, 1s, small_memory, () => feed_three_runs(length))
+    whole = Streak { start: 0, end: 3 * length, total: 4 * length }
+    if found != [whole, run_at(0, length, 2), run_at(2, length, 3)] { fail WrongAnswer { shape } }
+  }
+}
+
+// The streak that's one run of this score, after this many lengths.
+fn run_at(lengths: Size, length: Size, score: Int) -> Streak {
+  Streak { start: lengths * length, end: (lengths + 1) * length, total: score * length }
+}
+
 fn main() {
   size = if Env.args() is [count] { count.to_int() else panic("not a number") } else { 4_000_000 }
   pairs = size / 2
@@ -201,4 +254,5 @@ fn main() {
   check_forgetting(2 * size)
   check_displacing(pairs)
   check_long_dip(pairs)
+  check_runs()
 }
