@@ -13,6 +13,15 @@ pub spec fn heights_of(scores: [Int]) -> [Int] {
   before + [before[scores.size - 1] + last]
 }
 
+// The scores of the items that a run stands for.
+pub spec fn repeated(score: Int, length: Int) -> [Int] {
+  decreases length
+  claim result.size == max(length, 0)
+  claim every at in 0..result.size { result[at] == score }
+
+  if length <= 0 { [] } else { repeated(score, length - 1) + [score] }
+}
+
 // Whether a stretch has a positive total, which trimming either end would lower.
 pub spec fn rises(heights: [Int], start: Int, end: Int) -> Bool {
   0 <= start < end < heights.size
@@ -58,6 +67,11 @@ pub spec fn overflows_at(heights: [Int], end: Int) -> Bool {
 
 pub spec fn first_overflows_at(heights: [Int], end: Int) -> Bool {
   overflows_at(heights, end) and every earlier in 0..end { not overflows_at(heights, earlier) }
+}
+
+// Whether a Finder would refuse the item at this position.
+pub spec fn is_refused(heights: [Int], position: Int) -> Bool {
+  overflows_at(heights, position + 1) or position == Size.largest()
 }
 
 // Whether the running total has never been lower than at this point.

@@ -62,7 +62,7 @@ pub type LimitedFinder {
   pub readonly scores: ProofOnly<List<Int>>,
   pub readonly taken: ProofOnly<List<Streak>>,
 
-  // Where the last dip that was too deep ended.
+  // Where the last run that made a dip too deep ended.
   cut: ProofOnly<Int>,
 }
   claim @position == @scores.size and @position == @finder.position
@@ -105,12 +105,36 @@ pub inline fn LimitedFinder.push(edit self, score: Int) fails Overflow {
   claim if fails { identical(self, old self) }
   claim if fails Overflow(overflow) { overflow.position == old @position }
 
+  prove repeated(score, 1) == [score]
   @add_run(score, 1)
 }
 
 // Adds length items that all have this score, at the cost of one. If any of them would be refused,
 // the Overflow names the first, and the whole run changes nothing.
 pub fn LimitedFinder.push_run(edit self, score: Int, length: Int) fails Overflow | NegativeLength {
+  spec after = heights_of(old @scores + repeated(score, length))
+  spec end = old @position + length
+  spec dip = old @limits.dip
+
+  claim if succeeds {
+    @scores == old @scores + repeated(score, length) and @taken == old @taken
+  }
+
+  claim if succeeds { @position == end }
+  claim identical(@limits, old @limits)
+  claim fails == (length < 0 or any at in old @position..end { is_refused_within(after, dip, at) })
+  claim if fails { identical(self, old self) }
+  claim (fails NegativeLength(_)) == (length < 0)
+  claim if fails Overflow(overflow) {
+    old @position <= overflow.position < end
+      and is_refused_within(after, dip, overflow.position)
+      and every at in old @position..overflow.position { not is_refused_within(after, dip, at) }
+  }
+
+  // Whatever its length, a run adds at most one record, and two to what the searches may look at.
+  claim @records() <= (old self).records() + 1
+  claim @finder.search_bound() <= (old @finder).search_bound() + 2
+
   if length < 0 { fail NegativeLength { length } }
   if length > 0 { @add_run(score, length) }
 }
@@ -118,26 +142,52 @@ pub fn LimitedFinder.push_run(edit self, score: Int, length: Int) fails Overflow
 // This is inline so that push doesn't pay for the length. That makes push too large for the
 // compiler to inline unasked.
 inline fn LimitedFinder.add_run(edit self, score: Int, length: RunLength) fails Overflow {
+  spec after = heights_of(old @scores + repeated(score, length))
+  spec end = old @position + length
+  spec dip = old @limits.dip
+
+  claim if succeeds {
+    @scores == old @scores + repeated(score, length) and @taken == old @taken
+  }
+
+  claim if succeeds { @position == end }
+  claim identical(@limits, old @limits)
+  claim fails == any at in old @position..end { is_refused_within(after, dip, at) }
+  claim if fails { identical(self, old self) }
+  claim if fails Overflow(overflow) {
+    old @position <= overflow.position < end
+      and is_refused_within(after, dip, overflow.position)
+      and every at in old @position..overflow.position { not is_refused_within(after, dip, at) }
+  }
+
+  // Whatever its length, a run adds at most one record, and two to what the searches may look at.
+  claim @records() <= (old self).records() + 1
+  claim @finder.search_bound() <= (old @finder).search_bound() + 2
+
   spec heights = heights_of(@scores)
   spec passed = heights_of(@finder.scores)
 
   // The run that first makes a dip too deep ends at the dip's lowest point. So a stretch that
   // starts within the dip can't gain by crossing it, and one that starts earlier isn't allowed to.
   depth = deepen(@depth, i128(score) * length, @limits.dip)
+  passed_score = if depth is none { cliff } else { score }
+
+  spec passed_after = heights_of(@finder.scores + repeated(passed_score, length))
+  proof run_is_one_step(@scores, score, length)
+  proof run_is_one_step(@finder.scores, passed_score, length)
   proof if depth is some(deeper) {
-    follows_score(heights, @limits.dip, passed, @cut, @depth, score, deeper)
+    runs_move_alike(@scores, @finder.scores, score, length)
+    follows_run(heights, after, dip, passed, passed_after, @cut, @depth, deeper)
   } else {
-    follows_cliff(heights, @limits.dip, passed, @cut, @depth, score)
+    follows_cliff(heights, after, dip, passed, passed_after, @cut, @depth)
   }
 
-  prove heights_of(@finder.scores + [score]) == passed + [passed[@position] + score]
-
-  @finder.add_run(if depth is none { cliff } else { score }, length)
+  @finder.add_run(passed_score, length)
   @depth = depth else 0
   @position = @finder.position
-  @scores = proof_only(@scores + [score])
+  @scores = proof_only(@scores + repeated(score, length))
   @cut = proof_only(if depth is none { @position } else { @cut })
-  proof settle_together(heights_of(@scores), @limits.dip, heights_of(@finder.scores))
+  proof settle_together(heights_of(@scores), @limits.dip, heights_of(@finder.scores), @cut)
 
   offered = @finder.taken
   choose(@finder.take_settled(), @limits, edit @settled, edit @best, offered)
@@ -162,7 +212,7 @@ pub fn LimitedFinder.take_settled(edit self) -> List<Streak> {
   // It keeps no record of them.
   claim @settled == []
 
-  proof settled_answer(heights, @limits.dip, heights_of(@finder.scores), @finder.taken)
+  proof settled_answer(heights, @limits.dip, heights_of(@finder.scores), @cut, @finder.taken)
   @taken = proof_only(@taken + @settled)
   proof if @limits.count is none {
     is_limited_by(
@@ -200,6 +250,8 @@ pub fn LimitedFinder.finish(take self) -> List<Streak> {
   prove every streak in kept { (offered + last).has(streak) }
   kept
 }
+
+spec fn LimitedFinder.records(self) -> Int { @finder.records() + @settled.size + @best.size }
 
 // The depth of the dip after a run with this total, or none if that's too deep.
 fn deepen(depth: Limit, total: i128, dip: Limit?) -> Limit? {

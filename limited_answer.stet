@@ -49,6 +49,11 @@ pub spec fn first_overflows_within(heights: [Int], dip: Int?, end: Int) -> Bool 
     and every earlier in 0..end { not overflows_within(heights, dip, earlier) }
 }
 
+// Whether a LimitedFinder would refuse the item at this position.
+pub spec fn is_refused_within(heights: [Int], dip: Int?, position: Int) -> Bool {
+  overflows_within(heights, dip, position + 1) or position == Size.largest()
+}
+
 // Whether no allowed stretch that ends at this point has a positive total.
 pub spec fn settles_at(heights: [Int], dip: Int?, point: Int) -> Bool {
   0 <= point < heights.size and every start in 0..point {

@@ -23,7 +23,10 @@ fn choose(
     settled == old settled + reaching(streaks, least) and best.items() == (old best).items()
   }
 
+  claim settled.size + best.size <= old settled.size + old best.size + streaks.size
+
   for at, streak in streaks {
+    invariant settled.size + best.size <= old settled.size + old best.size + at
     invariant if limits.count is some(count) {
       settled == old settled
         and if is_next and is_shortlist(reaching(offered, least), count, (old best).items()) {
@@ -53,6 +56,8 @@ fn offer(edit best: Heap<Streak>, streak: Streak, count: Limit, offered: ProofOn
       and every other in offered { other.start < streak.start } {
     is_shortlist(offered + [streak], count, best.items())
   }
+
+  claim best.size <= old best.size + 1
 
   proof heap_root_is_minimum(best.items(), is_worse)
   if best.size < count {

@@ -8,7 +8,7 @@ pub module
 must not panic
 must terminate
 
-part answer, proofs/finder, proofs/links
+part answer, proofs/finder, proofs/links, proofs/runs
 part limits, limited, shortlist, limited_answer, proofs/dips, proofs/shortlist
 
 // A maximal high-scoring stretch. Its items are items[start..end], so end is one past the last.
@@ -131,12 +131,33 @@ pub fn Finder.push(edit self, score: Int) fails Overflow {
   claim if fails { identical(self, old self) }
   claim if fails Overflow(overflow) { overflow.position == old @position }
 
+  prove repeated(score, 1) == [score]
   @add_run(score, 1)
 }
 
 // Adds length items that all have this score, at the cost of one. If any of them would be refused,
 // the Overflow names the first, and the whole run changes nothing.
 pub fn Finder.push_run(edit self, score: Int, length: Int) fails Overflow | NegativeLength {
+  spec after = heights_of(old @scores + repeated(score, length))
+  spec end = old @position + length
+
+  claim if succeeds {
+    @scores == old @scores + repeated(score, length) and @taken == old @taken
+  }
+
+  claim fails == (length < 0 or any at in old @position..end { is_refused(after, at) })
+  claim if fails { identical(self, old self) }
+  claim (fails NegativeLength(_)) == (length < 0)
+  claim if fails Overflow(overflow) {
+    old @position <= overflow.position < end
+      and is_refused(after, overflow.position)
+      and every at in old @position..overflow.position { not is_refused(after, at) }
+  }
+
+  // Whatever its length, a run adds at most one record, and two to what the searches may look at.
+  claim @records() <= (old self).records() + 1
+  claim @search_bound() <= (old self).search_bound() + 2
+
   if length < 0 { fail NegativeLength { length } }
   if length > 0 { @add_run(score, length) }
 }
@@ -144,31 +165,54 @@ pub fn Finder.push_run(edit self, score: Int, length: Int) fails Overflow | Nega
 // No streak starts or ends partway through a run, so it's one gain or loss that's several items
 // wide. This is inline so that push doesn't pay for the length.
 inline fn Finder.add_run(edit self, score: Int, length: RunLength) fails Overflow {
+  spec after = heights_of(old @scores + repeated(score, length))
+  spec end = old @position + length
+
+  claim if succeeds {
+    @scores == old @scores + repeated(score, length) and @taken == old @taken
+  }
+
+  claim fails == any at in old @position..end { is_refused(after, at) }
+  claim if fails { identical(self, old self) }
+  claim if fails Overflow(overflow) {
+    old @position <= overflow.position < end
+      and is_refused(after, overflow.position)
+      and every at in old @position..overflow.position { not is_refused(after, at) }
+  }
+
+  // Whatever its length, a run adds at most one record, and two to what the searches may look at.
+  claim @records() <= (old self).records() + 1
+  claim @search_bound() <= (old self).search_bound() + 2
+
   spec heights = heights_of(@scores)
   spec floor = heights[@position] - @level
-  spec next = heights[@position] + score
   spec found = streaks_so_far(@taken, @settled, @candidates)
-  proof still_sound(heights, next, floor, @candidates)
+  proof run_is_one_step(@scores, score, length)
+  proof run_overflows(@scores, @level, score, length)
+  proof still_sound(heights, after, floor, @candidates)
+
+  spec refused = first_overflow(@position, @level, score).position
+  prove if refused < end { is_refused(after, refused) }
 
   level = level_after(@level, score, length) else fail first_overflow(@position, @level, score)
   if @position > Size.largest() - length { fail first_overflow(@position, @level, score) }
 
   start = @position
   @position += length
-  @scores = proof_only(@scores + [score])
+  @scores = proof_only(@scores + repeated(score, length))
   if score > 0 {
     visits = add_gain(edit @candidates, start, @position, @level, level, @scores)
     @visits = proof_only(@visits + visits)
 
     spec kept = @taken.size + @settled.size + @candidates.size - 1
     spec newest = @candidates[@candidates.size - 1].streak()
-    proof gain_extends_answer(heights, next, found, kept, newest)
+    proof gain_extends_answer(heights, after, found, kept, newest)
     prove streaks_so_far(@taken, @settled, @candidates) == found[..kept] + [newest]
   } else {
     // No stretch can gain by reaching back across the lowest point.
     if level <= 0 { settle(edit @candidates, edit @settled) }
 
-    proof loss_keeps_answer(heights, next, found)
+    proof loss_keeps_answer(heights, after, found)
   }
 
   @level = max(level, 0)
@@ -216,6 +260,11 @@ pub fn Finder.finish(take self) -> List<Streak> {
   streaks
 }
 
+spec fn Finder.records(self) -> Int { @settled.size + @candidates.size }
+
+// The candidates that the searches have looked at, and those that later ones may look at for free.
+spec fn Finder.search_bound(self) -> Int { @visits + whole_chain_size(@candidates) }
+
 // Adds the candidate that ends with the gains at first..end, which raised the level from before to
 // after. It absorbs each earlier candidate that starts lower and ends lower, along with all that
 // lie between. For the proofs, it returns how many candidates it looked at.
@@ -233,10 +282,10 @@ fn add_gain(
   // This is a condition, and not a `proved require`, because with one of those a user's program
   // can't prove its guards from this package's claims (test/user.sh).
   spec is_next = end == scores.size
-    and before < after
-    and before == heights[end - 1] - floor
+    and climbs(heights, first, end)
+    and before == heights[first] - floor
     and are_sound(heights, floor, old candidates)
-    and can_skip_to(heights, old candidates, last_index(old candidates), end - 1)
+    and can_skip_to(heights, old candidates, last_index(old candidates), first)
 
   // The new candidate comes last, and starts where the first one that it replaces did.
   claim 1 <= candidates.size <= old candidates.size + 1
@@ -246,7 +295,7 @@ fn add_gain(
     == if candidates.size <= old candidates.size {
       (old candidates)[candidates.size - 1].start
     } else {
-      end - 1
+      first
     }
 
   claim if is_next { are_sound(heights, floor, candidates) }

@@ -4,21 +4,20 @@
 part of streaks
 
 // Whether the stretches that rise in passed are the allowed ones that rise in heights, with the
-// same totals, and the two settle at the same points.
+// same totals.
 spec fn mirrors(heights: [Int], dip: Int?, passed: [Int]) -> Bool {
   passed.size == heights.size
-    and (every end in 0..heights.size {
-      every start in 0..end {
-        rises(passed, start, end)
-            == (rises(heights, start, end) and is_allowed(heights, dip, start, end))
-          and if rises(passed, start, end) {
-            passed[end] - passed[start] == heights[end] - heights[start]
-          }
+    and every end in 0..heights.size { mirrors_at(heights, dip, passed, end) }
+}
+
+spec fn mirrors_at(heights: [Int], dip: Int?, passed: [Int], end: Int) -> Bool {
+  every start in 0..end {
+    rises(passed, start, end)
+        == (rises(heights, start, end) and is_allowed(heights, dip, start, end))
+      and if rises(passed, start, end) and rises(heights, start, end) {
+        passed[end] - passed[start] == heights[end] - heights[start]
       }
-    })
-    and every point in 0..heights.size {
-      is_lowest(passed, point) == settles_at(heights, dip, point)
-    }
+  }
 }
 
 // Since cut, which is where the last cliff ended, the two have moved together.
@@ -44,67 +43,136 @@ spec fn follows(heights: [Int], dip: Int?, passed: [Int], cut: Int, depth: Int) 
     and if dip is some(limit) { depth <= limit and is_depth(heights, cut, depth) }
 }
 
-// A score that keeps the dip within the limit is passed on as it is.
-proof fn follows_score(
+// A run that keeps the dip within the limit is passed on as it is.
+proof fn follows_run(
   heights: [Int],
+  after: [Int],
   dip: Int?,
   passed: [Int],
+  passed_after: [Int],
   cut: Int,
   depth: Int,
-  score: Int,
   deeper: Int,
 ) {
+  spec first = heights.size - 1
+  spec last = after.size - 1
+
   require follows(heights, dip, passed, cut, depth)
-  require if dip is some(limit) { deeper == max(depth - score, 0) and 0 <= deeper <= limit }
+  require extends(heights, after), extends(passed, passed_after)
+  require climbs(after, first, last) or sinks(after, first, last)
+  require move_alike(after, passed_after, first)
+  require if dip is some(limit) {
+    deeper == max(depth - (after[last] - after[first]), 0) and 0 <= deeper <= limit
+  }
 
-  spec end = heights.size
-  spec after = heights + [heights[end - 1] + score]
-  spec passed_after = passed + [passed[end - 1] + score]
   claim follows(after, dip, passed_after, cut, deeper)
-  claim overflows_at(passed_after, end) == overflows_within(after, dip, end)
+  claim every at in first..last {
+    overflows_at(passed_after, at + 1) == overflows_within(after, dip, at + 1)
+  } by {
+    agree_since_cut(after, dip, passed_after, cut, at + 1)
+  }
 
-  past_is_unchanged(heights, dip, after[end])
+  past_is_unchanged(heights, dip, after)
+  past_is_unchanged(passed, none, passed_after)
+  prove is_allowed(after, dip, cut, last)
   prove is_in_step(after, dip, passed_after, cut)
+  prove if dip is not none { is_depth(after, cut, deeper) }
+  prove every end in heights.size..after.size { mirrors_at(after, dip, passed_after, end) } by {
+    agree_since_cut(after, dip, passed_after, cut, end)
+  }
 
-  // No allowed stretch can gain by reaching back across the last cliff.
+  still_mirrors(heights, after, dip, passed, passed_after)
+}
+
+// No allowed stretch can gain by reaching back across the last cliff, so the two agree after it.
+proof fn agree_since_cut(heights: [Int], dip: Int?, passed: [Int], cut: Int, end: Int) {
+  require is_in_step(heights, dip, passed, cut), cut <= end < heights.size
+  claim if cut < end { mirrors_at(heights, dip, passed, end) }
+  claim if cut < end {
+    overflows_at(passed, end) == overflows_within(heights, dip, end)
+  }
+
+  claim is_lowest(passed, end) == settles_at(heights, dip, end)
+
+  prove every start in cut..end + 1 { is_allowed(heights, dip, start, end) }
   prove every start in 0..cut {
-    if is_allowed(after, dip, start, end) {
-      is_allowed(after, dip, start, cut) and after[cut] <= after[start]
+    if is_allowed(heights, dip, start, end) {
+      is_allowed(heights, dip, start, cut) and heights[cut] <= heights[start]
     }
   }
 }
 
-// A score that makes the dip too deep settles everything, and so does the cliff in its place.
-proof fn follows_cliff(heights: [Int], dip: Int?, passed: [Int], cut: Int, depth: Int, score: Int) {
+// A run that makes the dip too deep settles everything, and so do the cliffs in its place.
+proof fn follows_cliff(
+  heights: [Int],
+  after: [Int],
+  dip: Int?,
+  passed: [Int],
+  passed_after: [Int],
+  cut: Int,
+  depth: Int,
+) {
+  spec first = heights.size - 1
+  spec last = after.size - 1
+
   require follows(heights, dip, passed, cut, depth)
-  require dip is some(limit) and 0 <= limit < depth - score
-  require every height in passed { passed[passed.size - 1] + cliff <= height }
+  require extends(heights, after), extends(passed, passed_after), passed_after.size == after.size
+  require sinks(after, first, last), sinks(passed_after, first, last)
+  require dip is some(limit) and 0 <= limit < depth + after[first] - after[last]
+  require passed_after[last] <= passed[first] + cliff
+  require every height in passed { passed[first] - height <= Int.max_value() }
 
-  spec end = heights.size
-  spec after = heights + [heights[end - 1] + score]
-  spec passed_after = passed + [passed[end - 1] + cliff]
-  claim follows(after, dip, passed_after, end, 0)
-  claim not overflows_at(passed_after, end) and not overflows_within(after, dip, end)
-
-  past_is_unchanged(heights, dip, after[end])
-  past_is_unchanged(passed, none, passed_after[end])
-
-  // An allowed stretch has to start after the top of the dip, where every point is higher than end.
-  prove every top in cut..end {
-    if heights[top] - heights[end - 1] == depth {
-      every start in 0..end {
-        if is_allowed(after, dip, start, end) { top < start and after[end] <= after[start] }
+  claim follows(after, dip, passed_after, last, 0)
+  claim every at in first..last {
+    not overflows_at(passed_after, at + 1) and not overflows_within(after, dip, at + 1)
+  } by {
+    prove every start in 0..first {
+      if is_allowed(after, dip, start, at + 1) {
+        is_allowed(heights, dip, start, first)
+          and heights[first] - heights[start] <= Int.max_value()
       }
     }
   }
 
-  prove settles_at(after, dip, end)
-  prove is_lowest(passed_after, end)
-  prove mirrors(after, dip, passed_after)
+  past_is_unchanged(heights, dip, after)
+  past_is_unchanged(passed, none, passed_after)
+  agree_since_cut(heights, dip, passed, cut, first)
+  prove not overflows_within(heights, dip, first)
+
+  // An allowed stretch has to start after the top of the dip, where every point is higher than
+  // last.
+  prove every top in cut..heights.size {
+    if heights[top] - heights[first] == depth {
+      every start in 0..last {
+        if is_allowed(after, dip, start, last) { top < start and after[last] <= after[start] }
+      }
+    }
+  }
+
+  prove settles_at(after, dip, last)
+  prove is_lowest(passed_after, last)
+  prove every end in heights.size..after.size { mirrors_at(after, dip, passed_after, end) }
+  still_mirrors(heights, after, dip, passed, passed_after)
 }
 
-proof fn past_is_unchanged(heights: [Int], dip: Int?, next: Int) {
-  spec after = heights + [next]
+proof fn still_mirrors(
+  heights: [Int],
+  after: [Int],
+  dip: Int?,
+  passed: [Int],
+  passed_after: [Int],
+) {
+  require mirrors(heights, dip, passed), passed_after.size == after.size
+  require extends(heights, after), extends(passed, passed_after)
+  require every end in heights.size..after.size { mirrors_at(after, dip, passed_after, end) }
+  claim mirrors(after, dip, passed_after)
+
+  past_is_unchanged(heights, dip, after)
+  past_is_unchanged(passed, none, passed_after)
+}
+
+proof fn past_is_unchanged(heights: [Int], dip: Int?, after: [Int]) {
+  require extends(heights, after)
 
   claim every end in 0..heights.size {
     every start in 0..end + 1 {
@@ -124,18 +192,25 @@ spec fn is_drained(passed: [Int], taken: [Streak]) -> Bool {
   passed.size > 0 and is_answer(passed[..last_lowest(passed) + 1], taken)
 }
 
-proof fn settle_together(heights: [Int], dip: Int?, passed: [Int]) {
-  require mirrors(heights, dip, passed), heights.size > 0
+proof fn settle_together(heights: [Int], dip: Int?, passed: [Int], cut: Int) {
+  require is_in_step(heights, dip, passed, cut)
   claim last_settling(heights, dip) == last_lowest(passed)
+
+  prove every point in cut..heights.size {
+    is_lowest(passed, point) == settles_at(heights, dip, point)
+  } by {
+    agree_since_cut(heights, dip, passed, cut, point)
+  }
 }
 
-proof fn settled_answer(heights: [Int], dip: Int?, passed: [Int], taken: [Streak]) {
-  require mirrors(heights, dip, passed), is_drained(passed, taken)
+proof fn settled_answer(heights: [Int], dip: Int?, passed: [Int], cut: Int, taken: [Streak]) {
+  require mirrors(heights, dip, passed), is_in_step(heights, dip, passed, cut)
+  require is_drained(passed, taken)
 
   spec size = last_settling(heights, dip) + 1
   claim is_allowed_answer(heights[..size], dip, taken)
 
-  settle_together(heights, dip, passed)
+  settle_together(heights, dip, passed, cut)
   prove every end in 0..size {
     every start in 0..end {
       rises(heights[..size], start, end) == rises(heights, start, end)

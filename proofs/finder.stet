@@ -25,30 +25,50 @@ spec fn lie_either_side(point: Int, settled: [Streak], candidates: [Candidate]) 
     and every candidate in candidates { point <= candidate.start }
 }
 
-proof fn still_sound(heights: [Int], next: Int, floor: Int, candidates: [Candidate]) {
-  require are_sound(heights, floor, candidates)
-  claim are_sound(heights + [next], floor, candidates)
+proof fn still_sound(heights: [Int], after: [Int], floor: Int, candidates: [Candidate]) {
+  require are_sound(heights, floor, candidates), extends(heights, after)
+  claim are_sound(after, floor, candidates)
 }
 
 // No stretch that rises can end with a loss or a zero.
-proof fn loss_keeps_answer(heights: [Int], next: Int, found: [Streak]) {
-  require is_answer(heights, found), heights.size > 0, next <= heights[heights.size - 1]
-  claim is_answer(heights + [next], found)
+proof fn loss_keeps_answer(heights: [Int], after: [Int], found: [Streak]) {
+  require is_answer(heights, found), extends(heights, after)
+  require sinks(after, heights.size - 1, after.size - 1)
+  claim is_answer(after, found)
+
+  rises_are_unchanged(heights, after)
 }
 
 // The longest stretch that rises to the new end takes the place of the streaks that it contains.
 proof fn gain_extends_answer(
   heights: [Int],
-  next: Int,
+  after: [Int],
   found: [Streak],
   kept: Int,
   newest: Streak,
 ) {
   require is_answer(heights, found), 0 <= kept <= found.size
-  require newest.end == heights.size, is_longest_rise(heights + [next], newest.start, newest.end)
-  require newest.total == next - heights[newest.start]
+  require extends(heights, after), climbs(after, heights.size - 1, after.size - 1)
+  require newest.end == after.size - 1, is_longest_rise(after, newest.start, newest.end)
+  require newest.total == after[newest.end] - after[newest.start]
   require newest.start == if kept < found.size { found[kept].start } else { heights.size - 1 }
-  claim is_answer(heights + [next], found[..kept] + [newest])
+  claim is_answer(after, found[..kept] + [newest])
+
+  rises_are_unchanged(heights, after)
+
+  // A stretch that rises to a point within the run goes on rising to its end.
+  prove every end in heights.size..after.size {
+    every start in 0..end {
+      if rises(after, start, end) { rises(after, start, newest.end) }
+    }
+  }
+}
+
+proof fn rises_are_unchanged(heights: [Int], after: [Int]) {
+  require extends(heights, after)
+  claim every end in 0..heights.size {
+    every start in 0..end { rises(after, start, end) == rises(heights, start, end) }
+  }
 }
 
 proof fn heights_of_prefix(scores: [Int], size: Int) {
