@@ -95,7 +95,7 @@ pub fn LimitedFinder.new(limits: Limits) -> LimitedFinder {
 }
 
 // Adds the next item's score. A score that's refused changes nothing.
-pub inline fn LimitedFinder.push(edit self, score: Int) fails Overflow {
+pub fn LimitedFinder.push(edit self, score: Int) fails Overflow {
   claim if succeeds { @scores == old @scores + [score] and @taken == old @taken }
   claim if succeeds { @position == old @position + 1 }
   claim identical(@limits, old @limits)
@@ -105,8 +105,22 @@ pub inline fn LimitedFinder.push(edit self, score: Int) fails Overflow {
   claim if fails { identical(self, old self) }
   claim if fails Overflow(overflow) { overflow.position == old @position }
 
-  prove repeated(score, 1) == [score]
-  @add_run(score, 1)
+  // The score that first makes a dip too deep ends at the dip's lowest point. So a stretch that
+  // starts within the dip can't gain by crossing it, and one that starts earlier isn't allowed to.
+  depth = deepen(@depth, score, @limits.dip)
+  proof still_follows(@scores, @limits.dip, @finder.scores, @cut, @depth, score, 1, depth)
+  prove repeated(score, 1) == [score] and repeated(cliff, 1) == [cliff]
+
+  @finder.push(if depth is none { cliff } else { score })
+  @depth = depth else 0
+  @position = @finder.position
+  @scores = proof_only(@scores + [score])
+  @cut = proof_only(if depth is none { @position } else { @cut })
+  proof settle_together(heights_of(@scores), @limits.dip, heights_of(@finder.scores), @cut)
+
+  offered = @finder.taken
+  choose(@finder.take_settled(), @limits, edit @settled, edit @best, offered)
+  prove are_apart(@finder.taken)
 }
 
 // Adds length items that all have this score, at the cost of one. If any of them would be refused,
@@ -120,7 +134,7 @@ pub fn LimitedFinder.push_run(edit self, score: Int, length: Int) fails Overflow
     @scores == old @scores + repeated(score, length) and @taken == old @taken
   }
 
-  claim if succeeds { @position == end }
+  claim @position == old @position + (if succeeds { length } else { 0 })
   claim identical(@limits, old @limits)
   claim fails == (length < 0 or any at in old @position..end { is_refused_within(after, dip, at) })
   claim if fails { identical(self, old self) }
@@ -135,54 +149,14 @@ pub fn LimitedFinder.push_run(edit self, score: Int, length: Int) fails Overflow
   claim @records() <= (old self).records() + 1
   claim @finder.search_bound() <= (old @finder).search_bound() + 2
 
-  if length < 0 { fail NegativeLength { length } }
-  if length > 0 { @add_run(score, length) }
-}
-
-// This is inline so that push doesn't pay for the length. That makes push too large for the
-// compiler to inline unasked.
-inline fn LimitedFinder.add_run(edit self, score: Int, length: RunLength) fails Overflow {
-  spec after = heights_of(old @scores + repeated(score, length))
-  spec end = old @position + length
-  spec dip = old @limits.dip
-
-  claim if succeeds {
-    @scores == old @scores + repeated(score, length) and @taken == old @taken
-  }
-
-  claim if succeeds { @position == end }
-  claim identical(@limits, old @limits)
-  claim fails == any at in old @position..end { is_refused_within(after, dip, at) }
-  claim if fails { identical(self, old self) }
-  claim if fails Overflow(overflow) {
-    old @position <= overflow.position < end
-      and is_refused_within(after, dip, overflow.position)
-      and every at in old @position..overflow.position { not is_refused_within(after, dip, at) }
-  }
-
-  // Whatever its length, a run adds at most one record, and two to what the searches may look at.
-  claim @records() <= (old self).records() + 1
-  claim @finder.search_bound() <= (old @finder).search_bound() + 2
-
-  spec heights = heights_of(@scores)
-  spec passed = heights_of(@finder.scores)
-
-  // The run that first makes a dip too deep ends at the dip's lowest point. So a stretch that
-  // starts within the dip can't gain by crossing it, and one that starts earlier isn't allowed to.
+  // These are push's steps. If the two shared them, some callers of push would need an invariant to
+  // prove that their streaks are in range (test/user.sh).
   depth = deepen(@depth, i128(score) * length, @limits.dip)
-  passed_score = if depth is none { cliff } else { score }
-
-  spec passed_after = heights_of(@finder.scores + repeated(passed_score, length))
-  proof run_is_one_step(@scores, score, length)
-  proof run_is_one_step(@finder.scores, passed_score, length)
-  proof if depth is some(deeper) {
-    runs_move_alike(@scores, @finder.scores, score, length)
-    follows_run(heights, after, dip, passed, passed_after, @cut, @depth, deeper)
-  } else {
-    follows_cliff(heights, after, dip, passed, passed_after, @cut, @depth)
+  proof if length > 0 {
+    still_follows(@scores, @limits.dip, @finder.scores, @cut, @depth, score, length, depth)
   }
 
-  @finder.add_run(passed_score, length)
+  @finder.push_run(if depth is none { cliff } else { score }, length)
   @depth = depth else 0
   @position = @finder.position
   @scores = proof_only(@scores + repeated(score, length))
@@ -253,7 +227,7 @@ pub fn LimitedFinder.finish(take self) -> List<Streak> {
 
 spec fn LimitedFinder.records(self) -> Int { @finder.records() + @settled.size + @best.size }
 
-// The depth of the dip after a run with this total, or none if that's too deep.
+// The depth of the dip after a score or a run with this total, or none if that's too deep.
 fn deepen(depth: Limit, total: i128, dip: Limit?) -> Limit? {
   limit = dip else return 0
   if total < depth - limit { none } else { Int(max(depth - total, 0)) }

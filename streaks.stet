@@ -125,6 +125,10 @@ pub fn Finder.new() -> Finder {
 // Adds the next item's score. A score that's refused changes nothing.
 pub fn Finder.push(edit self, score: Int) fails Overflow {
   claim if succeeds { @scores == old @scores + [score] and @taken == old @taken }
+
+  // In this form, a caller's loop needs no invariant to keep the position in step (test/user.sh).
+  claim @position == old @position + (if succeeds { 1 } else { 0 })
+
   claim fails
     == (overflows_at(heights_of(old @scores + [score]), old @position + 1)
       or old @position == Size.largest())

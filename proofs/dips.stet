@@ -43,6 +43,47 @@ spec fn follows(heights: [Int], dip: Int?, passed: [Int], cut: Int, depth: Int) 
     and if dip is some(limit) { depth <= limit and is_depth(heights, cut, depth) }
 }
 
+// Here deeper is the dip's depth after the run, or none if that's too deep.
+proof fn still_follows(
+  scores: [Int],
+  dip: Int?,
+  passed_scores: [Int],
+  cut: Int,
+  depth: Int,
+  score: Int,
+  length: Int,
+  deeper: Int?,
+) {
+  spec heights = heights_of(scores)
+  spec passed = heights_of(passed_scores)
+
+  require length > 0, follows(heights, dip, passed, cut, depth)
+  require every height in passed { passed[scores.size] - height <= Int.max_value() }
+  require if deeper is some(next) {
+    if dip is some(limit) { next == max(depth - score * length, 0) and next <= limit }
+  } else {
+    dip is some(limit) and 0 <= limit < depth - score * length
+  }
+
+  spec end = scores.size + length
+  spec passed_score = if deeper is none { cliff } else { score }
+  spec after = heights_of(scores + repeated(score, length))
+  spec passed_after = heights_of(passed_scores + repeated(passed_score, length))
+  claim follows(after, dip, passed_after, if deeper is none { end } else { cut }, deeper else 0)
+  claim every at in scores.size..end {
+    overflows_at(passed_after, at + 1) == overflows_within(after, dip, at + 1)
+  }
+
+  run_is_one_step(scores, score, length)
+  run_is_one_step(passed_scores, passed_score, length)
+  if deeper is some(next) {
+    runs_move_alike(scores, passed_scores, score, length)
+    follows_run(heights, after, dip, passed, passed_after, cut, depth, next)
+  } else {
+    follows_cliff(heights, after, dip, passed, passed_after, cut, depth)
+  }
+}
+
 // A run that keeps the dip within the limit is passed on as it is.
 proof fn follows_run(
   heights: [Int],

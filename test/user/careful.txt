@@ -57,6 +57,22 @@ fn close(take finder: Finder) -> List<Streak> {
   finder.finish()
 }
 
+// These loops have no invariant, so the prover has to see for itself how far push moves.
+fn print_with_zero_for_overflow(scores: [Int]) {
+  var finder = LimitedFinder.new(Limits(dip: 3))
+  for score in scores { finder.push(score) catch _ { finder.push(0) } }
+  for streak in finder.finish() { Console.print("{scores[streak.start..streak.end]}") }
+}
+
+fn print_without_zeros(scores: [Int]) {
+  var finder = LimitedFinder.new(Limits(dip: 3))
+  for score in scores {
+    if score != 0 { finder.push(score) }
+  }
+
+  for streak in finder.finish() { Console.print("{scores[..streak.end]}") }
+}
+
 // The limits come from outside, so they may be negative.
 fn print_best_words(words: [Word], dip: Int, count: Int) {
   found = streaks.find_limited(words, word => {
@@ -83,6 +99,8 @@ fn main() {
   print_rallies([3, 5, 4, 6])
   _ = vowel_rich_runs([Word { text: "eager", weight: 0 }])
   print_gradually([4, -5, 3])
+  print_with_zero_for_overflow([4, -5, 3])
+  print_without_zeros([4, 0, 3])
   _ = close(Finder.new())
   print_best_words([Word { text: "heron", weight: 2 }], Env.args().size - 1, 3)
   print_gradually_with_limits([4, -2, 3], Limits(dip: 1, least_total: 4))
