@@ -149,9 +149,12 @@ pub fn LimitedFinder.push_run(edit self, score: Int, length: Int) fails Overflow
   claim @records() <= (old self).records() + 1
   claim @finder.search_bound() <= (old @finder).search_bound() + 2
 
+  // The least Int is already deeper than any dip limit, and the largest already ends any dip.
+  total = score.saturating_mul(length)
+
   // These are push's steps. If the two shared them, some callers of push would need an invariant to
   // prove that their streaks are in range (test/user.sh).
-  depth = deepen(@depth, i128(score) * length, @limits.dip)
+  depth = deepen(@depth, total, @limits.dip)
   proof if length > 0 {
     still_follows(@scores, @limits.dip, @finder.scores, @cut, @depth, score, length, depth)
   }
@@ -228,7 +231,7 @@ pub fn LimitedFinder.finish(take self) -> List<Streak> {
 spec fn LimitedFinder.records(self) -> Int { @finder.records() + @settled.size + @best.size }
 
 // The depth of the dip after a score or a run with this total, or none if that's too deep.
-fn deepen(depth: Limit, total: i128, dip: Limit?) -> Limit? {
+fn deepen(depth: Limit, total: Int, dip: Limit?) -> Limit? {
   limit = dip else return 0
-  if total < depth - limit { none } else { Int(max(depth - total, 0)) }
+  if total < depth - limit { none } else { max(depth - total, 0) }
 }
