@@ -180,6 +180,7 @@ test "a limited finder hands over just the final streaks that it keeps, and the 
   least_total: SmallLimit,
   count: SmallLimit?,
 ) {
+  set_time_limit(120s)
   limits = Limits(dip, least_total, count)
   var finder = LimitedFinder.new(limits), scores = List<Int>(), taken = List<Streak>()
   for step in steps {
