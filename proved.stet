@@ -6,8 +6,8 @@ import ./slow_method {
 }
 import ./streaks {
   AllStreaks, Finder, LimitedFinder, Limits, Overflow, Streak, are_best, are_in_order, covers,
-  heights_of, is_allowed, is_allowed_answer, is_answer, is_choice, is_limited_answer, last_lowest,
-  overflows_within, reaching, rises,
+  heights_of, is_allowed, is_allowed_answer, is_answer, is_choice, is_limited_answer,
+  is_refused_within, last_lowest, overflows_within, reaching, repeated, rises,
 }
 
 part proved_limits
@@ -77,10 +77,10 @@ spec fn is_unbeaten(scores: [Int], total: Int) -> Bool {
   }
 }
 
-pub type Step = push(Int) | take_settled
+pub type Step = push(Int) | push_run(Int, Int) | take_settled
 
-// However the scores are fed in and the streaks taken, they add up to the slow method's answer for
-// the scores that were accepted.
+// However the scores are fed in, singly or in runs, and the streaks taken, they add up to the slow
+// method's answer for the items that were accepted.
 pub fn feed_gradually(steps: [Step]) -> (List<Int>, List<Streak>) {
   claim as_stretches(result.1) == slow_method(result.0, none, 0, result.0.size)
 
@@ -92,6 +92,10 @@ pub fn feed_gradually(steps: [Step]) -> (List<Int>, List<Streak>) {
       :push(score) => {
         finder.push(score) catch _ { continue }
         accepted.push(score)
+      }
+      :push_run(score, length) => {
+        finder.push_run(score, length) catch _ { continue }
+        accepted.grow_by(length, score)
       }
       :take_settled => found.append(finder.take_settled())
     }

@@ -82,8 +82,8 @@ spec fn is_unbeaten_within(scores: [Int], dip: Int?, size: Int, total: Int) -> B
   }
 }
 
-// However the scores are fed in and the streaks taken, they're the same as passing the accepted
-// scores all at once. This returns those scores, and both answers.
+// However the scores are fed in, singly or in runs, and the streaks taken, they're the same as
+// passing the accepted items all at once. This returns those items' scores, and both answers.
 pub fn feed_with_limits(steps: [Step], limits: Limits) -> (List<Int>, List<Streak>, List<Streak>) {
   claim succeeds and result.1 == result.2
   claim if succeeds { is_limited_slow_method(result.0, limits, result.1) }
@@ -102,6 +102,13 @@ pub fn feed_with_limits(steps: [Step], limits: Limits) -> (List<Int>, List<Strea
         finder.push(score) catch _ { continue }
         accepted.push(score)
       }
+      :push_run(score, length) => {
+        finder.push_run(score, length) catch _ { continue }
+        spec before = accepted
+        accepted.grow_by(length, score)
+        prove accepted == before + repeated(score, length)
+        proof still_fits(before, repeated(score, length), limits.dip)
+      }
       :take_settled => found.append(finder.take_settled())
     }
   }
@@ -111,6 +118,23 @@ pub fn feed_with_limits(steps: [Step], limits: Limits) -> (List<Int>, List<Strea
   proof has_one_answer(accepted, limits, found, at_once)
   proof limited_agrees(accepted, limits, found)
   (accepted, found, at_once)
+}
+
+proof fn still_fits(scores: [Int], more: [Int], dip: Int?) {
+  spec heights = heights_of(scores)
+  spec after = heights_of(scores + more)
+
+  require every end in 0..heights.size { not overflows_within(heights, dip, end) }
+  require every at in scores.size..scores.size + more.size { not is_refused_within(after, dip, at) }
+
+  claim every end in 0..after.size { not overflows_within(after, dip, end) } by {
+    if end > scores.size { prove not is_refused_within(after, dip, end - 1) }
+    earlier_heights_stay(scores, more)
+  }
+}
+
+proof fn earlier_heights_stay(scores: [Int], more: [Int]) {
+  claim every at in 0..scores.size + 1 { heights_of(scores + more)[at] == heights_of(scores)[at] }
 }
 
 proof fn all_allowed_unless_too_deep(scores: [Int], dip: Int?) {

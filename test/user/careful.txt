@@ -93,6 +93,21 @@ fn print_gradually_with_limits(scores: [Int], limits: Limits) {
   for streak in finder.finish() { Console.print("{scores[streak.start..streak.end]}") }
 }
 
+// The length comes from outside, so it may be negative, or too large.
+fn print_runs(words: [Word], length: Int) {
+  var finder = Finder.new()
+  finder.push_run(2, words.size)
+  for streak in finder.take_settled() { Console.print(words[streak.start].text) }
+  finder.push_run(-1, length)
+  for streak in finder.finish() { Console.print("{streak.start}..{streak.end}") }
+}
+
+fn print_runs_with_limits(words: [Word], score: Int, limits: Limits) {
+  var finder = LimitedFinder.new(limits)
+  finder.push_run(score, words.size)
+  for streak in finder.finish() { Console.print(words[streak.start].text) }
+}
+
 fn main() {
   print_gc_rich_regions("ATGCGAGCTTATCC")
   print_first_and_last([Word { text: "heron", weight: 2 }])
@@ -104,4 +119,6 @@ fn main() {
   _ = close(Finder.new())
   print_best_words([Word { text: "heron", weight: 2 }], Env.args().size - 1, 3)
   print_gradually_with_limits([4, -2, 3], Limits(dip: 1, least_total: 4))
+  print_runs([Word { text: "heron", weight: 2 }], Env.args().size - 1)
+  print_runs_with_limits([Word { text: "heron", weight: 2 }], 2, Limits(dip: 1))
 }
