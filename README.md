@@ -49,7 +49,8 @@ at the end: 2..5
 |-|-|
 | `find(items, score)` | Returns every streak, in order. It scores each item once, from first to last. |
 | `Finder.new()` | Starts an empty sequence. |
-| `finder.push(score)` | Adds the next item's score. `finder.position` counts the scores that it has accepted. |
+| `finder.push(score)` | Adds the next item's score. `finder.position` counts the items that it has accepted. |
+| `finder.push_run(score, length)` | Adds `length` items that all have that score, at the cost of one (see Runs). |
 | `finder.take_settled()` | Removes and returns the streaks that have settled, which no later score can change. Calling it is optional. |
 | `finder.finish()` | Ends the sequence, and returns the streaks that haven't been taken. |
 
@@ -57,13 +58,37 @@ Streaks settle whenever the running total falls back to its lowest point. If you
 
 demo/main.stet is a longer example, which also picks an article out of a page's clutter.
 
+## Runs
+
+If your data comes as *runs* of equal scores, such as the intervals of a coverage track, feed each with `push_run`. The streaks are the same as if you had pushed its items one at a time, and positions still count items. A run of a trillion costs no more time or memory than a run of ten.
+
+```stet
+import local/streaks { Finder }
+
+fn main() {
+  // Each interval is (depth of coverage, bases), and a depth above 10 is a gain.
+  track = [(14, 2_000), (9, 500), (12, 1_000), (0, 3_000_000), (30, 40)]
+  var finder = Finder.new()
+  for (depth, bases) in track { finder.push_run(depth - 10, bases) }
+  for streak in finder.finish() {
+    Console.print("{streak.start}..{streak.end} totals {streak.total}")
+  }
+}
+```
+```text
+0..3500 totals 9500
+3003500..3003540 totals 800
+```
+
+You can mix runs with single scores, and take the settled streaks between any two calls. A `LimitedFinder` takes runs too. A length of 0 adds nothing, and a negative one fails with `NegativeLength`.
+
 ## Limits
 
 To get a few real regions, give any of three limits to `find_limited`, or to a `LimitedFinder`. They're fixed when the search starts, and apply in this order.
 
 | Limit | What it does |
 |-|-|
-| `dip` | Keeps neighbors apart. A stretch is *allowed* unless some run of items within it loses more than this in total. The streaks are then found among allowed stretches only, so gains within a deeper dip are streaks of their own. |
+| `dip` | Keeps neighbors apart. A stretch is *allowed* unless some stretch within it loses more than this in total. The streaks are then found among allowed stretches only, so gains within a deeper dip are streaks of their own. |
 | `least_total` | Keeps only the streaks that total at least this. A value of 1 or less keeps them all. |
 | `count` | Of those, keeps only this many, with the highest totals and the earlier on ties. They still come in order of position. A huge count costs nothing in advance. |
 
@@ -113,7 +138,9 @@ Whatever the limits, the streaks come in order and never overlap, each has its t
 
 ## Overflow
 
-A score can be any Int. If a streak's total would exceed the largest Int, `find` or `push` fails with `Overflow { position }`, which names the item that made it too large. Losses never overflow, however many there are. A Finder also fails that way once it has accepted 2^56 scores, since a position can't be any larger. A `push` that fails leaves the Finder as it was, so its score takes no position. If you carry on, push 0 in its place to keep the positions in step with your items. All of this goes for `find_limited` and a `LimitedFinder` too, even if the least total or the count would have left that streak out.
+A score can be any Int. If a streak's total would exceed the largest Int, `find` or `push` fails with `Overflow { position }`, which names the item that made it too large. Losses never overflow, however many there are. A Finder also fails that way once it has accepted 2^56 items, since a position can't be any larger. A `push` that fails leaves the Finder as it was, so its score takes no position. If you carry on, push 0 in its place to keep the positions in step with your items. All of this goes for `find_limited` and a `LimitedFinder` too, even if the least total or the count would have left that streak out.
+
+A run is accepted or refused as a whole. If one of its items would overflow, `push_run` fails with that item's position and changes nothing, so the first `position - finder.position` items would have fit. A run of losses is never too large, even if its total doesn't fit in an Int.
 
 ## What's proved
 
@@ -124,7 +151,7 @@ For every sequence of scores, with no limits (proved.stet, and the claims in str
 - They're exactly what the slow method gives: take the best stretch, the shortest on ties, and repeat on either side (slow_method.stet).
 - A Finder gives that answer too, no matter when its streaks are taken.
 - After `take_settled`, exactly the streaks up to the last lowest point have been handed over. A gain as large as the best stretch so far would absorb all the others, unless it's refused as an overflow.
-- `find` fails exactly when some stretch totals more than an Int can hold, and names the first item at which one ends. `push` fails exactly when its score would end one, or 2^56 scores have been accepted. It then names that score's position, and changes nothing.
+- `find` fails exactly when some stretch totals more than an Int can hold, and names the first item at which one ends. `push` fails exactly when its score would end one, or 2^56 items have been accepted. It then names that score's position, and changes nothing.
 - Every call ends, and none panics. A program under `must not panic` can use the package, and can prove that `items[streak.start..streak.end]` is in range. For a Str, it's still up to you that a streak doesn't cut a character in two.
 - The searches along the back links look at no more than two records for each score, all told. One `push` can look at many.
 - A Finder, which `find` also uses, holds at most one record for each score. After `take_settled`, that's at most one for each score since the last lowest point.
@@ -140,11 +167,17 @@ For every sequence of scores and any limits (proved_limits.stet, and the claims 
 - Every call ends, none panics, and a caller can prove that a streak's items are in range.
 - Between calls, a LimitedFinder holds the settled streaks that it keeps and hasn't handed over, which are no more than any count, and at most one record for each score since they last settled.
 
+For every run, with or without limits (the claims on each `push_run`, and both files of proofs):
+
+- A run that's accepted adds exactly its items to the sequence. So any mix of runs and single scores gives the same streaks as the items one at a time, and settles as above.
+- `push_run` fails with `NegativeLength` exactly when the length is negative. Otherwise it fails exactly when `push` would refuse one of its items, and names the first. A call that fails changes nothing, and none panics.
+- Whatever its length, a run adds at most one record, and at most two to the limit on how many records the searches look at, all told.
+
 Where the proofs stop:
 
 - `find` and `find_limited` are proved here for Int items that are their own scores. Your own program's proofs check what they rely on again, for your items and your score function.
 - Your score function's own time, memory and panics aren't covered, and nor is running out of memory.
-- The claims about searches and records rest on a count that the search loop keeps, and on the sizes of lists. They wouldn't notice other work, or a list's spare room, so linear time and memory as a whole are only tested.
+- The claims about searches and records rest on a count that the search loop keeps, and on the sizes of lists. They wouldn't notice other work, or a list's spare room, so linear time and memory as a whole, and a run's fixed cost, are only tested.
 
 ## What's only tested
 
@@ -152,4 +185,5 @@ Where the proofs stop:
 - Linear time and memory. test/large.stet runs 4 million items through `find` and a Finder, in six shapes, including one that takes quadratic time without back links, and one full of zeros and ties. It fails if a run takes over a second plus 2 µs an item, or over 1 MiB plus 400 bytes an item. `find` has taken 4 to 60 ns an item, depending on the shape and the machine.
 - That a Finder whose streaks are taken as it goes stays small in bytes. The same script gives one 16 million scores, under a limit of 1 MiB.
 - Time and memory with limits, including the count's logarithm. The same script runs 16 million scores under 1 MiB with a least total or a small count, keeps the best million of two million rising streaks, and runs a dip that's 4 million items long, all within the time limit above.
-- What a new user sees. test/user.sh adds the package to a new project, expects no warning, runs the examples above, proves eight callers under `must not panic`, and checks that a negative limit can't be set directly.
+- That a run's length costs nothing. The same script feeds a million pairs of runs, of up to two billion items each, and three runs of a trillion. Each case gets a second and 1 MiB.
+- What a new user sees. test/user.sh adds the package to a new project, expects no warning, runs the examples above, proves twelve callers under `must not panic`, and checks that a negative limit can't be set directly.
