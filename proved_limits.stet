@@ -93,6 +93,8 @@ pub fn feed_with_limits(steps: [Step], limits: Limits) -> (List<Int>, List<Strea
     invariant finder.scores == accepted
       and finder.taken == found
       and identical(finder.limits, limits)
+
+    // So passing the accepted scores all at once can't fail.
     invariant every end in 0..accepted.size + 1 {
       not overflows_within(heights_of(accepted), limits.dip, end)
     }
@@ -128,7 +130,6 @@ proof fn still_fits(scores: [Int], more: [Int], dip: Int?) {
   require every at in scores.size..scores.size + more.size { not is_refused_within(after, dip, at) }
 
   claim every end in 0..after.size { not overflows_within(after, dip, end) } by {
-    if end > scores.size { prove not is_refused_within(after, dip, end - 1) }
     earlier_heights_stay(scores, more)
   }
 }
@@ -204,7 +205,6 @@ proof fn best_is_kept(scores: [Int], limits: Limits, kept: [Streak]) {
     all = slow_method(scores, limits.dip, 0, scores.size)
     best = best_stretch(scores, limits.dip, 0, scores.size)
     prove all.has(as_stretches(kept)[0])
-    prove best.total > 0
     prove all[slow_method(scores, limits.dip, 0, best.start).size] == best
     prove any streak in kept { streak.total >= best.total }
   }

@@ -37,9 +37,6 @@ fn choose(
     }
 
     spec earlier = reaching(offered + streaks[..at], least)
-    prove if is_next {
-      every other in earlier { other.start < streak.start }
-    }
 
     if streak.total < limits.least_total { continue }
     if limits.count is some(count) {

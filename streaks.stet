@@ -135,7 +135,6 @@ pub fn Finder.push(edit self, score: Int) fails Overflow {
   claim if fails { identical(self, old self) }
   claim if fails Overflow(overflow) { overflow.position == old @position }
 
-  prove repeated(score, 1) == [score]
   @add_run(score, 1)
 }
 

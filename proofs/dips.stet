@@ -109,20 +109,9 @@ proof fn follows_run(
   claim follows(after, dip, passed_after, cut, deeper)
   claim every at in first..last {
     overflows_at(passed_after, at + 1) == overflows_within(after, dip, at + 1)
-  } by {
-    agree_since_cut(after, dip, passed_after, cut, at + 1)
   }
 
-  past_is_unchanged(heights, dip, after)
-  past_is_unchanged(passed, none, passed_after)
-  prove is_allowed(after, dip, cut, last)
   prove is_in_step(after, dip, passed_after, cut)
-  prove if dip is not none { is_depth(after, cut, deeper) }
-  prove every end in heights.size..after.size { mirrors_at(after, dip, passed_after, end) } by {
-    agree_since_cut(after, dip, passed_after, cut, end)
-  }
-
-  still_mirrors(heights, after, dip, passed, passed_after)
 }
 
 // No allowed stretch can gain by reaching back across the last cliff, so the two agree after it.
@@ -134,13 +123,6 @@ proof fn agree_since_cut(heights: [Int], dip: Int?, passed: [Int], cut: Int, end
   }
 
   claim is_lowest(passed, end) == settles_at(heights, dip, end)
-
-  prove every start in cut..end + 1 { is_allowed(heights, dip, start, end) }
-  prove every start in 0..cut {
-    if is_allowed(heights, dip, start, end) {
-      is_allowed(heights, dip, start, cut) and heights[cut] <= heights[start]
-    }
-  }
 }
 
 // A run that makes the dip too deep settles everything, and so do the cliffs in its place.
@@ -166,19 +148,11 @@ proof fn follows_cliff(
   claim follows(after, dip, passed_after, last, 0)
   claim every at in first..last {
     not overflows_at(passed_after, at + 1) and not overflows_within(after, dip, at + 1)
-  } by {
-    prove every start in 0..first {
-      if is_allowed(after, dip, start, at + 1) {
-        is_allowed(heights, dip, start, first)
-          and heights[first] - heights[start] <= Int.max_value()
-      }
-    }
   }
 
   past_is_unchanged(heights, dip, after)
   past_is_unchanged(passed, none, passed_after)
   agree_since_cut(heights, dip, passed, cut, first)
-  prove not overflows_within(heights, dip, first)
 
   // An allowed stretch has to start after the top of the dip, where every point is higher than
   // last.
@@ -190,26 +164,7 @@ proof fn follows_cliff(
     }
   }
 
-  prove settles_at(after, dip, last)
   prove is_lowest(passed_after, last)
-  prove every end in heights.size..after.size { mirrors_at(after, dip, passed_after, end) }
-  still_mirrors(heights, after, dip, passed, passed_after)
-}
-
-proof fn still_mirrors(
-  heights: [Int],
-  after: [Int],
-  dip: Int?,
-  passed: [Int],
-  passed_after: [Int],
-) {
-  require mirrors(heights, dip, passed), passed_after.size == after.size
-  require extends(heights, after), extends(passed, passed_after)
-  require every end in heights.size..after.size { mirrors_at(after, dip, passed_after, end) }
-  claim mirrors(after, dip, passed_after)
-
-  past_is_unchanged(heights, dip, after)
-  past_is_unchanged(passed, none, passed_after)
 }
 
 proof fn past_is_unchanged(heights: [Int], dip: Int?, after: [Int]) {
@@ -237,6 +192,7 @@ proof fn settle_together(heights: [Int], dip: Int?, passed: [Int], cut: Int) {
   require is_in_step(heights, dip, passed, cut)
   claim last_settling(heights, dip) == last_lowest(passed)
 
+  // They may differ partway through a run of cliffs, but both settle at its end, and agree after.
   prove every point in cut..heights.size {
     is_lowest(passed, point) == settles_at(heights, dip, point)
   } by {

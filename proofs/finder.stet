@@ -35,8 +35,6 @@ proof fn loss_keeps_answer(heights: [Int], after: [Int], found: [Streak]) {
   require is_answer(heights, found), extends(heights, after)
   require sinks(after, heights.size - 1, after.size - 1)
   claim is_answer(after, found)
-
-  rises_are_unchanged(heights, after)
 }
 
 // The longest stretch that rises to the new end takes the place of the streaks that it contains.
@@ -54,20 +52,11 @@ proof fn gain_extends_answer(
   require newest.start == if kept < found.size { found[kept].start } else { heights.size - 1 }
   claim is_answer(after, found[..kept] + [newest])
 
-  rises_are_unchanged(heights, after)
-
   // A stretch that rises to a point within the run goes on rising to its end.
   prove every end in heights.size..after.size {
     every start in 0..end {
       if rises(after, start, end) { rises(after, start, newest.end) }
     }
-  }
-}
-
-proof fn rises_are_unchanged(heights: [Int], after: [Int]) {
-  require extends(heights, after)
-  claim every end in 0..heights.size {
-    every start in 0..end { rises(after, start, end) == rises(heights, start, end) }
   }
 }
 

@@ -29,8 +29,6 @@ proof fn run_is_one_step(scores: [Int], score: Int, length: Int) {
   spec end = scores.size + length
   claim extends(heights, after) and after[end] == heights[scores.size] + score * length
   claim if score > 0 { climbs(after, scores.size, end) } else { sinks(after, scores.size, end) }
-
-  heights_of_run(scores, score, length)
 }
 
 // Whether the two have moved by the same amounts since this point.
@@ -45,9 +43,6 @@ proof fn runs_move_alike(scores: [Int], other: [Int], score: Int, length: Int) {
 
   spec run = repeated(score, length)
   claim move_alike(heights_of(scores + run), heights_of(other + run), scores.size)
-
-  heights_of_run(scores, score, length)
-  heights_of_run(other, score, length)
 }
 
 proof fn heights_of_run(scores: [Int], score: Int, length: Int) {
@@ -61,13 +56,7 @@ proof fn heights_of_run(scores: [Int], score: Int, length: Int) {
     after[at] == heights[scores.size] + score * (at - scores.size)
   }
 
-  if length > 0 {
-    heights_of_run(scores, score, length - 1)
-    prove (scores + repeated(score, length))[..scores.size + length - 1]
-      == scores + repeated(score, length - 1)
-  } else {
-    prove scores + repeated(score, length) == scores
-  }
+  if length > 0 { heights_of_run(scores, score, length - 1) }
 }
 
 // The items of a run overflow from the one that takes the level past the largest Int.
@@ -85,9 +74,5 @@ proof fn run_overflows(scores: [Int], level: Int, score: Int, length: Int) {
     count = at + 1 - scores.size
     heights_of_run(scores, score, length)
     prove after[at + 1] == heights[scores.size] + score * count
-    prove (level + score * count > Int.max_value()) == (count > room)
-    run_is_one_step(scores, score, length)
-    prove overflows_at(after, at + 1)
-      == (level + after[at + 1] - heights[scores.size] > Int.max_value())
   }
 }
