@@ -144,16 +144,18 @@ A run is accepted or refused as a whole. If one of its items would overflow, `pu
 
 ## What's proved
 
+A *record* below is a streak that a finder holds in memory, whether it has settled or may still grow. Each gain searches back through the records for those that it absorbs.
+
 For every sequence of scores, with no limits (proved.stet, and the claims in streaks.stet):
 
 - The streaks come in order and never overlap. Each has its true total, which is positive, and trimming either end would lower it.
 - If any item scores above zero, a best stretch of the whole sequence is among them.
 - They're exactly what the slow method gives: take the best stretch, the shortest on ties, and repeat on either side (slow_method.stet).
-- A Finder gives that answer too, no matter when its streaks are taken.
-- After `take_settled`, exactly the streaks up to the last lowest point have been handed over. A gain as large as the best stretch so far would absorb all the others, unless it's refused as an overflow.
-- `find` fails exactly when some stretch totals more than an Int can hold, and names the first item at which one ends. `push` fails exactly when its score would end one, or 2^56 items have been accepted. It then names that score's position, and changes nothing.
-- Every call ends, and none panics. A program under `must not panic` can use the package, and can prove that `items[streak.start..streak.end]` is in range. For a Str, it's still up to you that a streak doesn't cut a character in two.
-- The searches along the back links look at no more than two records for each score, all told. One `push` can look at many.
+- A Finder gives that answer too, for the scores that it accepted, no matter when its streaks are taken.
+- After `take_settled`, exactly the streaks up to the running total's last lowest point have been handed over. Those that it holds back could still change: a large enough gain would absorb them, unless it's refused as an overflow.
+- `find` fails exactly when some stretch totals more than an Int can hold, and names the first item at which such a stretch ends. `push` fails exactly when its score would end such a stretch, or 2^56 items have been accepted. It then names that score's position, and changes nothing.
+- Every call ends, and none panics. A program under `must not panic` can use the package, and can prove that `items[streak.start..streak.end]` is in range.
+- The searches look at no more than two records for each score, on average. One `push` can look at many.
 - A Finder, which `find` also uses, holds at most one record for each score. After `take_settled`, that's at most one for each score since the last lowest point.
 
 For every sequence of scores and any limits (proved_limits.stet, and the claims in limited.stet and limits.stet):
@@ -165,17 +167,18 @@ For every sequence of scores and any limits (proved_limits.stet, and the claims 
 - After `take_settled`, exactly the settled streaks that reach the least total have been handed over. With a count, it returns none.
 - `find_limited` and `push` fail as above, counting only allowed stretches. `Limits(…)` fails exactly when the dip limit or the count is negative.
 - Every call ends, none panics, and a caller can prove that a streak's items are in range.
-- Between calls, a LimitedFinder holds the settled streaks that it keeps and hasn't handed over, which are no more than any count, and at most one record for each score since they last settled.
+- Between calls, the only settled streaks that a LimitedFinder holds are those that the limits keep and you haven't taken, so no more than the count. Besides those, it holds at most one record for each score since streaks last settled. The count and the least total don't limit that part.
 
 For every run, with or without limits (the claims on each `push_run`, and both files of proofs):
 
 - A run that's accepted adds exactly its items to the sequence. So any mix of runs and single scores gives the same streaks as the items one at a time, and settles as above.
 - `push_run` fails with `NegativeLength` exactly when the length is negative. Otherwise it fails exactly when `push` would refuse one of its items, and names the first. A call that fails changes nothing, and none panics.
-- Whatever its length, a run adds at most one record, and at most two to the limit on how many records the searches look at, all told.
+- Whatever its length, a run adds at most one record, and counts as just one score in the searches' average of two records for each score.
 
 Where the proofs stop:
 
 - `find` and `find_limited` are proved here for Int items that are their own scores. Your own program's proofs check what they rely on again, for your items and your score function.
+- To prove that a streak's items are in range, a loop that feeds a finder may need a hint, such as `invariant finder.position == at`. For a Str, it's still up to you that a streak doesn't cut a character in two.
 - Your score function's own time, memory and panics aren't covered, and nor is running out of memory.
 - The claims about searches and records rest on a count that the search loop keeps, and on the sizes of lists. They wouldn't notice other work, or a list's spare room, so linear time and memory as a whole, and a run's fixed cost, are only tested.
 
