@@ -2,20 +2,8 @@
 # Adds the package to a new project, and checks what its user is told and can prove. A proof that
 # passes here in the package can still fail there.
 set -eu
+. test/user/project.sh
 
-package=$PWD
-project=$(mktemp -d)
-trap 'rm -rf "$project"' EXIT
-cd "$project"
-
-complain() {
-  echo "$1"
-  cat said.txt
-  exit 1
-}
-
-stet new . tool empty > /dev/null
-stet add "$package" local/streaks > said.txt 2>&1 || complain "The package can't be added:"
 if grep -q -e guard -e panic -e terminate said.txt; then complain "A new user gets a warning:"; fi
 
 # Prints the README's nth block in the given language.
