@@ -37,11 +37,14 @@ items with that score.
 13. Limits are fixed when a search starts. A negative dip limit or count is refused before any item
     is scored.
 14. A program that gives no limits builds, answers and runs as it did before there were any. So does
-    one that feeds no runs.
+    one that feeds no runs. A caller that's proved or released stays so, with no change to its text.
 15. Feeding a run gives the same streaks as feeding its items one at a time, with any limits and
     whenever they're taken. Positions count items, and not calls.
 16. A run costs as much time and memory as a single score, whatever its length.
 17. A run of length 0 adds nothing. A negative length is refused with an error.
+18. A *careful caller* rules out every panic, feeds a score for each of its items, takes the settled
+    streaks after each, and slices its items by every streak. It passes an ordinary proof with no
+    hint, and is released, even if it pushes within a branch or after a refused score.
 
 ## Other rules
 - A streak that only an overflowing score could change waits to settle like any other.

@@ -98,6 +98,11 @@ pub fn LimitedFinder.new(limits: Limits) -> LimitedFinder {
 pub fn LimitedFinder.push(edit self, score: Int) fails Overflow {
   claim if succeeds { @scores == old @scores + [score] and @taken == old @taken }
   claim if succeeds { @position == old @position + 1 }
+
+  // These are for a caller's loop, as in Finder.push.
+  claim @scores.size == old @scores.size + (if succeeds { 1 } else { 0 })
+  claim @finder.scores.size == old @finder.scores.size + (if succeeds { 1 } else { 0 })
+
   claim identical(@limits, old @limits)
   claim fails
     == (overflows_within(heights_of(old @scores + [score]), @limits.dip, old @position + 1)
@@ -185,6 +190,9 @@ pub fn LimitedFinder.take_settled(edit self) -> List<Streak> {
   }
 
   claim @position == old @position and result.all(streak => streak.start < streak.end <= @position)
+
+  // This says the same, for a caller's loop that pushes within a branch (test/loops.sh).
+  claim result.all(streak => streak.end <= @scores.size)
 
   // It keeps no record of them.
   claim @settled == []

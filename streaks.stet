@@ -109,7 +109,7 @@ type Candidate {
 }
 
 pub fn Finder.new() -> Finder {
-  claim result.scores == [] and result.taken == []
+  claim result.position == 0 and result.scores == [] and result.taken == []
 
   Finder {
     position: 0,
@@ -126,8 +126,10 @@ pub fn Finder.new() -> Finder {
 pub fn Finder.push(edit self, score: Int) fails Overflow {
   claim if succeeds { @scores == old @scores + [score] and @taken == old @taken }
 
-  // In this form, a caller's loop needs no invariant to keep the position in step (test/user.sh).
+  // These follow from the other claims, but a caller's loop needs them in this form to be proved
+  // with no invariant. It needs the second if it pushes within a branch (test/loops.sh).
   claim @position == old @position + (if succeeds { 1 } else { 0 })
+  claim @scores.size == old @scores.size + (if succeeds { 1 } else { 0 })
 
   claim fails
     == (overflows_at(heights_of(old @scores + [score]), old @position + 1)
@@ -135,7 +137,9 @@ pub fn Finder.push(edit self, score: Int) fails Overflow {
   claim if fails { identical(self, old self) }
   claim if fails Overflow(overflow) { overflow.position == old @position }
 
-  @add_run(score, 1)
+  proof run_overflows(@scores, @level, score, 1)
+  level = check_run(@position, @level, score, 1)
+  @add_run(score, 1, level)
 }
 
 // Adds length items that all have this score, at the cost of one. If any of them would be refused,
@@ -162,43 +166,39 @@ pub fn Finder.push_run(edit self, score: Int, length: Int) fails Overflow | Nega
   claim @search_bound() <= (old self).search_bound() + 2
 
   if length < 0 { fail NegativeLength { length } }
-  if length > 0 { @add_run(score, length) }
+  if length == 0 { return }
+
+  proof run_overflows(@scores, @level, score, length)
+  spec refused = first_overflow(@position, @level, score).position
+  prove if refused < end { is_refused(after, refused) }
+
+  level = check_run(@position, @level, score, length)
+  @add_run(score, length, level)
 }
 
 // No streak starts or ends partway through a run, so it's one gain or loss that's several items
 // wide. This is inline so that push doesn't pay for the length.
-inline fn Finder.add_run(edit self, score: Int, length: RunLength) fails Overflow {
-  spec after = heights_of(old @scores + repeated(score, length))
-  spec end = old @position + length
+//
+// Keep failures out of it. A caller's proof looks inside push but no deeper, and if the caller
+// catches a failure, it has to see there that nothing was added (test/loops.sh).
+inline fn Finder.add_run(edit self, score: Int, length: RunLength, level: Int) {
+  require @position + length <= Size.largest()
+  require level_after(@level, score, length) == level
 
-  claim if succeeds {
-    @scores == old @scores + repeated(score, length) and @taken == old @taken
-  }
-
-  claim fails == any at in old @position..end { is_refused(after, at) }
-  claim if fails { identical(self, old self) }
-  claim if fails Overflow(overflow) {
-    old @position <= overflow.position < end
-      and is_refused(after, overflow.position)
-      and every at in old @position..overflow.position { not is_refused(after, at) }
-  }
+  claim @scores == old @scores + repeated(score, length) and @taken == old @taken
+  claim @position == old @position + length
+  claim @scores.size == old @scores.size + length
 
   // Whatever its length, a run adds at most one record, and two to what the searches may look at.
   claim @records() <= (old self).records() + 1
   claim @search_bound() <= (old self).search_bound() + 2
 
+  spec after = heights_of(@scores + repeated(score, length))
   spec heights = heights_of(@scores)
   spec floor = heights[@position] - @level
   spec found = streaks_so_far(@taken, @settled, @candidates)
   proof run_is_one_step(@scores, score, length)
-  proof run_overflows(@scores, @level, score, length)
   proof still_sound(heights, after, floor, @candidates)
-
-  spec refused = first_overflow(@position, @level, score).position
-  prove if refused < end { is_refused(after, refused) }
-
-  level = level_after(@level, score, length) else fail first_overflow(@position, @level, score)
-  if @position > Size.largest() - length { fail first_overflow(@position, @level, score) }
 
   start = @position
   @position += length
@@ -219,6 +219,14 @@ inline fn Finder.add_run(edit self, score: Int, length: RunLength) fails Overflo
   }
 
   @level = max(level, 0)
+}
+
+// Returns the level after a run that starts at this position and level, unless it's refused.
+inline fn check_run(position: Size, level: Level, score: Int, length: RunLength) -> Int
+    fails Overflow {
+  after = level_after(level, score, length) else fail first_overflow(position, level, score)
+  if position > Size.largest() - length { fail first_overflow(position, level, score) }
+  after
 }
 
 // The level after a run, or none if that's too large. At or below 0, it's a new lowest point.
@@ -242,6 +250,7 @@ pub fn Finder.take_settled(edit self) -> List<Streak> {
   spec heights = heights_of(old @scores)
 
   claim @taken == old @taken + result and @scores == old @scores
+  claim @position == old @position and result.all(streak => streak.start < streak.end <= @position)
   claim if is_lowest(heights, @position) { is_answer(heights, @taken) }
 
   // It has now handed over every streak up to the last lowest point, and none after it.
@@ -257,6 +266,7 @@ pub fn Finder.take_settled(edit self) -> List<Streak> {
 // Ends the sequence, and returns every streak that hasn't been taken yet, in order.
 pub fn Finder.finish(take self) -> List<Streak> {
   claim is_answer(heights_of(old @scores), old @taken + result)
+  claim result.all(streak => streak.start < streak.end <= old @position)
 
   var candidates = take @candidates, streaks = take @settled
   settle(edit candidates, edit streaks)
