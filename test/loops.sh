@@ -42,6 +42,11 @@ add_for_both push_or_zero 'finder.push(item) catch _ { finder.push(0) }'
 add_for_both push_or_zero_in_branch \
   'if item > 3 { finder.push(item) catch _ { finder.push(0) } } else { finder.push(-3) }'
 
+add_for_both run_each 'finder.push_run(item % 5, 1)'
+add_for_both run_in_if_else 'if item > 3 { finder.push_run(2, 1) } else { finder.push_run(-3, 1) }'
+add_for_both run_or_push \
+  'match item { 0 => {}; 1 => finder.push(2); else => finder.push_run(-3, 1) }'
+
 printf '\nfn main() { items = Env.args().map(arg => arg.to_int() else 0)%s }\n' "$calls" \
   >> src/main.stet
 stet prove > said.txt 2>&1 || complain "A loop needs a hint:"

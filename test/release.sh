@@ -20,3 +20,5 @@ prints "[5, 6] [9]" if-else 5 6 0 0 9
 prints "[7, 1, 8] [4]" match 1 7 1 8 0 0 1 4 1
 prints "[4] [3, -1, 2]" if 4 -5 3 -1 2 0
 prints "[$most] [7]" catch $most 1 -$most 7
+prints "[4] [3, -1, 2]" runs 4 -5 3 -1 2
+prints "[4] [3, -1, 2]" limited-runs 4 -5 3 -1 2

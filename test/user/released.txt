@@ -1,6 +1,6 @@
 // The main.stet of a user who rules out every panic and gives the prover no hint. test/release.sh
 // releases it in a project of its own. The first argument picks a caller, and the rest are items.
-import local/streaks { Finder }
+import local/streaks { Finder, LimitedFinder, Limits }
 
 must not panic
 
@@ -49,6 +49,26 @@ fn print_with_zero_for_overflow(items: [Int]) {
   for streak in finder.finish() { Console.print("{items[streak.start..streak.end]}") }
 }
 
+fn print_by_runs(items: [Int]) {
+  var finder = Finder.new()
+  for item in items {
+    finder.push_run(item, 1)
+    for streak in finder.take_settled() { Console.print("{items[streak.start..streak.end]}") }
+  }
+
+  for streak in finder.finish() { Console.print("{items[streak.start..streak.end]}") }
+}
+
+fn print_by_runs_with_limits(items: [Int]) {
+  var finder = LimitedFinder.new(Limits(dip: 5))
+  for item in items {
+    finder.push_run(item, 1)
+    for streak in finder.take_settled() { Console.print("{items[streak.start..streak.end]}") }
+  }
+
+  for streak in finder.finish() { Console.print("{items[streak.start..streak.end]}") }
+}
+
 fn main() {
   args = Env.args()
   caller = args.first() else return
@@ -58,6 +78,8 @@ fn main() {
     "match" => print_by_match(items)
     "if" => print_without_zeros(items)
     "catch" => print_with_zero_for_overflow(items)
+    "runs" => print_by_runs(items)
+    "limited-runs" => print_by_runs_with_limits(items)
     else => Log.line("there's no such caller")
   }
 }
