@@ -44,7 +44,8 @@ items with that score.
 17. A run of length 0 adds nothing. A negative length is refused with an error.
 18. A *careful caller* rules out every panic, feeds a score for each of its items, takes the settled
     streaks after each, and slices its items by every streak. It passes an ordinary proof with no
-    hint, and is released, even if it pushes within a branch or after a refused score.
+    hint, and is released, even if it pushes within a branch or after a refused score. So does one
+    that feeds each score as a run of length 1, with or without limits.
 
 ## Other rules
 - A streak that only an overflowing score could change waits to settle like any other.

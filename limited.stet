@@ -139,7 +139,11 @@ pub fn LimitedFinder.push_run(edit self, score: Int, length: Int) fails Overflow
     @scores == old @scores + repeated(score, length) and @taken == old @taken
   }
 
+  // These are for a caller's loop, as in Finder.push.
   claim @position == old @position + (if succeeds { length } else { 0 })
+  claim @scores.size == old @scores.size + (if succeeds { length } else { 0 })
+  claim @finder.scores.size == old @finder.scores.size + (if succeeds { length } else { 0 })
+
   claim identical(@limits, old @limits)
   claim fails == (length < 0 or any at in old @position..end { is_refused_within(after, dip, at) })
   claim if fails { identical(self, old self) }

@@ -152,6 +152,10 @@ pub fn Finder.push_run(edit self, score: Int, length: Int) fails Overflow | Nega
     @scores == old @scores + repeated(score, length) and @taken == old @taken
   }
 
+  // These are for a caller's loop, as in push.
+  claim @position == old @position + (if succeeds { length } else { 0 })
+  claim @scores.size == old @scores.size + (if succeeds { length } else { 0 })
+
   claim fails == (length < 0 or any at in old @position..end { is_refused(after, at) })
   claim if fails { identical(self, old self) }
   claim (fails NegativeLength(_)) == (length < 0)
