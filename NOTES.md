@@ -1,9 +1,7 @@
 # Notes
 
 ## Open questions
-- If a run overflows partway through, should the items before that one be accepted, as they would be
-  one at a time? For now the whole run is refused, so that a call that fails still changes nothing
-  (rule 12). The `Overflow` tells the caller how many items would have fit.
+None.
 
 ## Rules that must always hold
 A stretch is *allowed* unless some stretch within it loses more than the dip limit. With no dip
@@ -33,7 +31,8 @@ items with that score.
     `take_settled` hands over exactly the settled ones that reach the least total, and a finder keeps
     no record of those. With a count it hands over none, and they all come at the finish.
 12. An `Overflow` names the first item that can't be accepted, even within a run. A refused score or
-    run changes nothing, and takes no position.
+    run changes nothing, and takes no position, even if the run's first items would have fit. A run
+    of zeros can take its place, unless the positions have run out.
 13. Limits are fixed when a search starts. A negative dip limit or count is refused before any item
     is scored.
 14. A program that gives no limits builds, answers and runs as it did before there were any. So does

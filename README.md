@@ -142,6 +142,28 @@ A score can be any Int. If a streak's total would exceed the largest Int, `find`
 
 A run is accepted or refused as a whole. If one of its items would overflow, `push_run` fails with that item's position and changes nothing, so the first `position - finder.position` items would have fit. A run of losses is never too large, even if its total doesn't fit in an Int.
 
+To carry on after a run overflows, feed a run of zeros of the same length. A single 0 would leave every later position too low.
+
+```stet
+import local/streaks { Finder, Overflow }
+
+fn main() {
+  most = Int.max_value()
+  var finder = Finder.new()
+  for (score, length) in [(most - 10, 1), (3, 5), (-most, 1), (4, 1)] {
+    finder.push_run(score, length) catch Overflow(_) { finder.push_run(0, length) }
+  }
+
+  for streak in finder.finish() { Console.print("{streak.start}..{streak.end}") }
+}
+```
+```text
+0..1
+7..8
+```
+
+This can't help once the positions have run out. If the run would go past 2^56 items, the zeros are refused too, though you can still finish and get the streaks so far.
+
 ## What's proved
 
 A *record* below is a streak that a finder holds in memory, whether it has settled or may still grow. Each gain searches back through the records for those that it absorbs.

@@ -85,6 +85,26 @@ test "runs can use up every position, and no more" {
   expect as_tuples(finder.finish()) == [(last_position - 2, last_position, 2)]
 }
 
+test "a run of zeros in place of a refused run keeps the positions in step" {
+  var finder = Finder.new()
+  finder.push(most - 10)
+  expect finder.push_run(3, 5) fails Overflow { position: 4 }
+  expect finder.position == 1
+  finder.push_run(0, 5)
+  finder.push(-most)
+  finder.push(4)
+  expect finder.position == 8
+  expect as_tuples(finder.finish()) == [(0, 1, most - 10), (7, 8, 4)]
+}
+
+test "a run of zeros is refused too once the positions have run out" {
+  var finder = fed([(0, last_position - 6)])
+  expect finder.push_run(1, 10) fails Overflow(e) and e.position == 1 << 56
+  expect finder.push_run(0, 10) fails Overflow(e) and e.position == 1 << 56
+  expect finder.position == last_position - 6
+  expect finder.finish() == []
+}
+
 fn fed_with_limits(runs: [(Int, Int)], limits: Limits) -> LimitedFinder {
   var finder = LimitedFinder.new(limits)
   for (score, length) in runs { finder.push_run(score, length) }
@@ -222,4 +242,25 @@ test "with limits, a run does what its items do one at a time" (
   }
 
   expect by_runs.finish() == by_items.finish()
+}
+
+test "zeros can stand in for any refused run, unless the positions run out" (
+  steps: List<Step>,
+  is_nearly_full: Bool,
+  dip: SmallLimit?,
+) {
+  var items = if is_nearly_full { last_position - 20 } else { 0 }
+  var plain = fed([(0, items)]), limited = fed_with_limits([(0, items)], Limits(dip))
+  for (score, length) in steps.filter_map(step => step.as_run()) {
+    if items + length > last_position {
+      expect plain.push_run(0, length) fails Overflow(e) and e.position == last_position
+      expect limited.push_run(0, length) fails Overflow(e) and e.position == last_position
+    } else {
+      plain.push_run(score, length) catch _ { plain.push_run(0, length) }
+      limited.push_run(score, length) catch _ { limited.push_run(0, length) }
+      items += length
+    }
+
+    expect plain.position == items and limited.position == items
+  }
 }
