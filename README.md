@@ -164,6 +164,16 @@ fn main() {
 
 This can't help once the positions have run out. If the run would go past 2^56 items, the zeros are refused too, though you can still finish and get the streaks so far.
 
+## Callers that rule out panics
+
+Under `must not panic`, your program has to prove that `items[streak.start..streak.end]` is in range. That needs no hint after `find` or `find_limited`. Nor does it in a loop that feeds either kind of finder at most once for each item, and slices by the settled streaks after each, if it:
+
+- calls `push`, even within an `if` or a `match`
+- catches a refused `push`, and then pushes 0, skips the item or stops
+- calls `push_run` with a length of 1, even within an `if` or a `match`
+
+Other loops may need a hint, such as those that feed runs of varying lengths, catch a refused run, feed in two separate `if`s or in a nested loop, or leave all their streaks until the end. Begin the loop's body with `invariant finder.position == at`, where `at` counts the items so far, as in `for at, item in items`. Write `<=` if you skip some. If you keep the count yourself, add `and at <= items.size`.
+
 ## What's proved
 
 A *record* below is a streak that a finder holds in memory, whether it has settled or may still grow. Each gain searches back through the records for those that it absorbs.
@@ -200,7 +210,7 @@ For every run, with or without limits (the claims on each `push_run`, and both f
 Where the proofs stop:
 
 - `find` and `find_limited` are proved here for Int items that are their own scores. Your own program's proofs check what they rely on again, for your items and your score function.
-- To prove that a streak's items are in range, a loop that feeds a finder may need a hint, such as `invariant finder.position == at`. For a Str, it's still up to you that a streak doesn't cut a character in two.
+- To prove that a streak's items are in range, some loops that feed a finder need a hint (see Callers that rule out panics). For a Str, it's still up to you that a streak doesn't cut a character in two.
 - Your score function's own time, memory and panics aren't covered, and nor is running out of memory.
 - The claims about searches and records rest on a count that the search loop keeps, and on the sizes of lists. They wouldn't notice other work, or a list's spare room, so linear time and memory as a whole, and a run's fixed cost, are only tested.
 
@@ -212,3 +222,4 @@ Where the proofs stop:
 - Time and memory with limits, including the count's logarithm. The same script runs 16 million scores under 1 MiB with a least total or a small count, keeps the best million of two million rising streaks, and runs a dip that's 4 million items long, all within the time limit above.
 - That a run's length costs nothing. The same script feeds a million pairs of runs, of up to two billion items each, and three runs of a trillion. Each case gets a second and 1 MiB.
 - What a new user sees. test/user.sh adds the package to a new project, expects no warning, runs the examples above, proves twelve callers under `must not panic`, and checks that a negative limit can't be set directly.
+- Which loops need no hint, since that depends on the prover's search. test/loops.sh proves callers of each kind above, and one with the hint. test/release.sh releases six, and checks what they print.

@@ -47,6 +47,24 @@ add_for_both run_in_if_else 'if item > 3 { finder.push_run(2, 1) } else { finder
 add_for_both run_or_push \
   'match item { 0 => {}; 1 => finder.push(2); else => finder.push_run(-3, 1) }'
 
+# README.md's hint is enough for a loop of another kind.
+calls="$calls; runs_with_hint(items)"
+cat >> src/main.stet << END
+
+fn runs_with_hint(items: [Int]) {
+  var finder = Finder.new(), at = 0
+  while at < items.size {
+    invariant finder.position == at and at <= items.size
+
+    length = min(4, items.size - at)
+    finder.push_run(items[at], length) catch _ { finder.push_run(0, length) }
+    at += length
+  }
+
+  for streak in finder.finish() { $show }
+}
+END
+
 printf '\nfn main() { items = Env.args().map(arg => arg.to_int() else 0)%s }\n' "$calls" \
   >> src/main.stet
 stet prove > said.txt 2>&1 || complain "A loop needs a hint:"
