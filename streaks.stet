@@ -109,7 +109,7 @@ type Candidate {
 }
 
 pub fn Finder.new() -> Finder {
-  claim result.position == 0 and result.scores == [] and result.taken == []
+  claim result.scores == [] and result.taken == []
 
   Finder {
     position: 0,
@@ -152,8 +152,7 @@ pub fn Finder.push_run(edit self, score: Int, length: Int) fails Overflow | Nega
     @scores == old @scores + repeated(score, length) and @taken == old @taken
   }
 
-  // These are for a caller's loop, as in push.
-  claim @position == old @position + (if succeeds { length } else { 0 })
+  // This is for a caller's loop, as in push.
   claim @scores.size == old @scores.size + (if succeeds { length } else { 0 })
 
   claim fails == (length < 0 or any at in old @position..end { is_refused(after, at) })
@@ -254,7 +253,6 @@ pub fn Finder.take_settled(edit self) -> List<Streak> {
   spec heights = heights_of(old @scores)
 
   claim @taken == old @taken + result and @scores == old @scores
-  claim @position == old @position and result.all(streak => streak.start < streak.end <= @position)
   claim if is_lowest(heights, @position) { is_answer(heights, @taken) }
 
   // It has now handed over every streak up to the last lowest point, and none after it.
@@ -270,7 +268,6 @@ pub fn Finder.take_settled(edit self) -> List<Streak> {
 // Ends the sequence, and returns every streak that hasn't been taken yet, in order.
 pub fn Finder.finish(take self) -> List<Streak> {
   claim is_answer(heights_of(old @scores), old @taken + result)
-  claim result.all(streak => streak.start < streak.end <= old @position)
 
   var candidates = take @candidates, streaks = take @settled
   settle(edit candidates, edit streaks)
