@@ -21,11 +21,11 @@ for example in $(seq "$(grep -c '^```stet$' "$package/README.md")"); do
     complain "The README's example $example prints something else:"
 done
 
-cp "$package/test/user/careful.txt" src/main.stet
-stet prove > said.txt 2>&1 || complain "A careful caller can't be proved:"
+cp "$package/test/user/other_callers.txt" src/main.stet
+stet prove > said.txt 2>&1 || complain "A caller can't be proved:"
 
 # This shows that the proof above does look at the caller's indexes.
-sed 's/streak\.end - 1/streak.end/' "$package/test/user/careful.txt" > src/main.stet
+sed 's/streak\.end - 1/streak.end/' "$package/test/user/other_callers.txt" > src/main.stet
 if stet prove > said.txt 2>&1; then complain "An index past the end was accepted:"; fi
 grep -q "Can't prove .streak.end < words.size" said.txt || complain "It failed for another reason:"
 

@@ -1,4 +1,5 @@
 // The main.stet of a user who rules out every panic. test/user.sh proves it in a project of its own.
+// It has every caller but the loops that take streaks on each pass, which are in test/loops.sh.
 import local/streaks { Finder, LimitedFinder, Limits, Streak, heights_of, is_answer }
 
 must not panic
@@ -40,16 +41,6 @@ fn vowel_rich_runs(words: [Word]) -> List<Streak> {
   found
 }
 
-fn print_gradually(scores: [Int]) {
-  var finder = Finder.new()
-  for score in scores {
-    finder.push(score)
-    for streak in finder.take_settled() { Console.print("{scores[streak.start..streak.end]}") }
-  }
-
-  for streak in finder.finish() { Console.print("{scores[streak.start..streak.end]}") }
-}
-
 // A Finder has no limits, wherever it came from, so it always gives the whole answer.
 fn close(take finder: Finder) -> List<Streak> {
   claim is_answer(heights_of(old finder.scores), old finder.taken + result)
@@ -57,7 +48,8 @@ fn close(take finder: Finder) -> List<Streak> {
   finder.finish()
 }
 
-// These loops have no invariant, so the prover has to see for itself how far push moves.
+// These two loops leave their streaks until the end, and have no hint. So the prover has to see for
+// itself how far push moves.
 fn print_with_zero_for_overflow(scores: [Int]) {
   var finder = LimitedFinder.new(Limits(dip: 3))
   for score in scores { finder.push(score) catch _ { finder.push(0) } }
@@ -73,6 +65,20 @@ fn print_without_zeros(scores: [Int]) {
   for streak in finder.finish() { Console.print("{scores[..streak.end]}") }
 }
 
+// README.md's hint is enough for runs of varying lengths, some of which are refused.
+fn print_runs_with_hint(items: [Int]) {
+  var finder = Finder.new(), at = 0
+  while at < items.size {
+    invariant finder.position == at and at <= items.size
+
+    length = min(4, items.size - at)
+    finder.push_run(items[at], length) catch _ { finder.push_run(0, length) }
+    at += length
+  }
+
+  for streak in finder.finish() { Console.print("{items[streak.start..streak.end]}") }
+}
+
 // The limits come from outside, so they may be negative.
 fn print_best_words(words: [Word], dip: Int, count: Int) {
   found = streaks.find_limited(words, word => {
@@ -81,16 +87,6 @@ fn print_best_words(words: [Word], dip: Int, count: Int) {
   }, Limits(dip: dip, count: count))
 
   for streak in found { Console.print("{words[streak.start].text} {words[streak.end - 1].text}") }
-}
-
-fn print_gradually_with_limits(scores: [Int], limits: Limits) {
-  var finder = LimitedFinder.new(limits)
-  for score in scores {
-    finder.push(score)
-    for streak in finder.take_settled() { Console.print("{scores[streak.start..streak.end]}") }
-  }
-
-  for streak in finder.finish() { Console.print("{scores[streak.start..streak.end]}") }
 }
 
 // The length comes from outside, so it may be negative, or too large.
@@ -113,12 +109,11 @@ fn main() {
   print_first_and_last([Word { text: "heron", weight: 2 }])
   print_rallies([3, 5, 4, 6])
   _ = vowel_rich_runs([Word { text: "eager", weight: 0 }])
-  print_gradually([4, -5, 3])
   print_with_zero_for_overflow([4, -5, 3])
   print_without_zeros([4, 0, 3])
+  print_runs_with_hint(Env.args().map(arg => arg.to_int() else 0))
   _ = close(Finder.new())
   print_best_words([Word { text: "heron", weight: 2 }], Env.args().size - 1, 3)
-  print_gradually_with_limits([4, -2, 3], Limits(dip: 1, least_total: 4))
   print_runs([Word { text: "heron", weight: 2 }], Env.args().size - 1)
   print_runs_with_limits([Word { text: "heron", weight: 2 }], 2, Limits(dip: 1))
 }
