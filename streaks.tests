@@ -1,7 +1,6 @@
-// Returns each streak as (start, end, total).
-fn found(scores: [Int]) -> List<(Int, Int, Int)> {
-  find(scores, score => score).map(streak => (streak.start, streak.end, streak.total))
-}
+import ./tests/helpers { as_tuples, last_position, least, most }
+
+fn found(scores: [Int]) -> List<(Int, Int, Int)> { as_tuples(find(scores, score => score)) }
 
 test "the example from Ruzzo and Tompa's paper" {
   expect found([4, -5, 3, -3, 1, 2, -2, 2, -2, 1, 5]) == [(0, 1, 4), (2, 3, 3), (4, 11, 7)]
@@ -44,9 +43,6 @@ test "each item is scored once, in order" {
 
   expect seen == [3, -1, 2]
 }
-
-const most = Int.max_value()
-const least = Int.min_value()
 
 test "a total that's too large is refused, at the item that makes it so" {
   expect found([most - 1, 1]) == [(0, 2, most)]
@@ -126,9 +122,9 @@ test "a streak waits for the lowest point, even if only a refused score could ch
 }
 
 test "a finder that can't count any further refuses a score, and keeps its streaks" {
-  // Real pushes would take years to get this far.
-  last = Size.largest() - 1
-  var finder = Finder { ..Finder.new(), position: last }
+  last = last_position - 1
+  var finder = Finder.new()
+  finder.push_run(0, last)
   finder.push(3)
   expect finder.push(each(-3, 0, 1)) fails Overflow { position: last + 1 }
   expect finder.finish() == [Streak { start: last, end: last + 1, total: 3 }]
@@ -152,9 +148,9 @@ test "a settled streak that misses the least total is forgotten, without being t
 }
 
 test "a limited finder that can't count any further refuses a score, and keeps its streaks" {
-  last = Size.largest() - 1
+  last = last_position - 1
   var limited = LimitedFinder.new(Limits(dip: 1))
-  limited.finder.position = last
+  limited.push_run(0, last)
   limited.push(3)
   expect limited.push(each(-3, -1, 0, 1)) fails Overflow { position: last + 1 }
   expect limited.finish() == [Streak { start: last, end: last + 1, total: 3 }]

@@ -1,13 +1,6 @@
 // Examples of each limit, as a user of the package would give them.
-import streaks { LimitedFinder, Limits, Overflow, Streak }
-
-const most = Int.max_value()
-const least = Int.min_value()
-
-// Returns each streak as (start, end, total).
-fn as_tuples(all: [Streak]) -> List<(Int, Int, Int)> {
-  all.map(streak => (streak.start, streak.end, streak.total))
-}
+import streaks { LimitedFinder, Limits, Overflow }
+import ./helpers { as_tuples, least, most }
 
 fn found(scores: [Int], limits: Limits) -> List<(Int, Int, Int)> {
   as_tuples(streaks.find_limited(scores, score => score, limits))

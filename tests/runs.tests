@@ -1,15 +1,8 @@
 // Examples of runs of equal scores, as a user of the package would feed them.
-import streaks { Finder, LimitedFinder, Limits, NegativeLength, Overflow, Streak }
+import streaks { Finder, LimitedFinder, Limits, NegativeLength, Overflow }
+import ./helpers { as_tuples, last_position, least, most }
 
-const most = Int.max_value()
-const least = Int.min_value()
 const trillion = 1_000_000_000_000
-const last_position = Size.largest()
-
-// Returns each streak as (start, end, total).
-fn as_tuples(all: [Streak]) -> List<(Int, Int, Int)> {
-  all.map(streak => (streak.start, streak.end, streak.total))
-}
 
 // Each run is (score, length).
 fn fed(runs: [(Int, Int)]) -> Finder {
