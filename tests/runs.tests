@@ -1,24 +1,48 @@
 // Examples of runs of equal scores, as a user of the package would feed them.
-import streaks { Finder, LimitedFinder, Limits, NegativeLength, Overflow }
+import streaks { Finder, LimitedFinder, Limits, NegativeLength, Overflow, Streak }
 import ./helpers { as_tuples, last_position, least, most }
 
 const trillion = 1_000_000_000_000
 
-// Each run is (score, length).
-fn fed(runs: [(Int, Int)]) -> Finder {
-  var finder = Finder.new()
-  for (score, length) in runs { finder.push_run(score, length) }
+// Lets one helper serve both kinds of finder.
+trait AnyFinder: Copy {
+  items(self) -> Size
+  feed(edit self, score: Int) fails Overflow
+  feed_run(edit self, score: Int, length: Int) fails Overflow | NegativeLength
+  settled_streaks(edit self) -> List<Streak>
+  last_streaks(take self) -> List<Streak>
+}
+
+Finder is AnyFinder {
+  fn items(self) -> Size { @position }
+  fn feed(edit self, score: Int) { @push(score) }
+  fn feed_run(edit self, score: Int, length: Int) { @push_run(score, length) }
+  fn settled_streaks(edit self) -> List<Streak> { @take_settled() }
+  fn last_streaks(take self) -> List<Streak> { @finish() }
+}
+
+LimitedFinder is AnyFinder {
+  fn items(self) -> Size { @position }
+  fn feed(edit self, score: Int) { @push(score) }
+  fn feed_run(edit self, score: Int, length: Int) { @push_run(score, length) }
+  fn settled_streaks(edit self) -> List<Streak> { @take_settled() }
+  fn last_streaks(take self) -> List<Streak> { @finish() }
+}
+
+// Returns the finder as it is after these runs, each of which is (score, length).
+fn fed<F: AnyFinder>(take finder: F, runs: [(Int, Int)]) -> F {
+  for (score, length) in runs { finder.feed_run(score, length) }
   finder
 }
 
 test "a run adds its score times its length, and positions count its items" {
-  finder = fed([(2, 3), (-3, 1), (2, 2)])
+  finder = fed(Finder.new(), [(2, 3), (-3, 1), (2, 2)])
   expect finder.position == 6
   expect as_tuples(finder.finish()) == [(0, 6, 7)]
 }
 
 test "runs of zeros are kept inside a streak, and left off its ends" {
-  var finder = fed([(0, 4), (1, 3), (0, 2)])
+  var finder = fed(Finder.new(), [(0, 4), (1, 3), (0, 2)])
   finder.push(1)
   finder.push_run(0, 5)
   expect finder.position == 15
@@ -50,17 +74,17 @@ test "streaks settle when a run passes the lowest point" {
 }
 
 test "runs of a trillion items" {
-  finder = fed([(2, trillion), (-1, trillion), (3, trillion)])
+  finder = fed(Finder.new(), [(2, trillion), (-1, trillion), (3, trillion)])
   expect as_tuples(finder.finish()) == [(0, 3 * trillion, 4 * trillion)]
 }
 
 test "a run of losses never overflows, even if its total doesn't fit in an Int" {
-  finder = fed([(most, 1), (each(least, -trillion), trillion), (2, 2)])
+  finder = fed(Finder.new(), [(most, 1), (each(least, -trillion), trillion), (2, 2)])
   expect as_tuples(finder.finish()) == [(0, 1, most), (trillion + 1, trillion + 3, 4)]
 }
 
 test "a run that overflows names the item that does, and changes nothing" {
-  var finder = fed([(most - 10, 1), (-1, 2)])
+  var finder = fed(Finder.new(), [(most - 10, 1), (-1, 2)])
   expect finder.push_run(3, each(5, trillion, most)) fails Overflow { position: 7 }
   expect finder.position == 3
   finder.push_run(3, 4)
@@ -69,7 +93,7 @@ test "a run that overflows names the item that does, and changes nothing" {
 
 test "runs can use up every position, and no more" {
   score = each(-1, 0, 1)
-  var finder = fed([(0, last_position - 2)])
+  var finder = fed(Finder.new(), [(0, last_position - 2)])
   expect finder.push_run(score, each(3, most)) fails Overflow(e) and e.position == last_position
   expect finder.push_run(most, 3) fails Overflow(e) and e.position == last_position - 1
   finder.push_run(1, 2)
@@ -91,21 +115,15 @@ test "a run of zeros in place of a refused run keeps the positions in step" {
 }
 
 test "a run of zeros is refused too once the positions have run out" {
-  var finder = fed([(0, last_position - 6)])
+  var finder = fed(Finder.new(), [(0, last_position - 6)])
   expect finder.push_run(1, 10) fails Overflow(e) and e.position == 1 << 56
   expect finder.push_run(0, 10) fails Overflow(e) and e.position == 1 << 56
   expect finder.position == last_position - 6
   expect finder.finish() == []
 }
 
-fn fed_with_limits(runs: [(Int, Int)], limits: Limits) -> LimitedFinder {
-  var finder = LimitedFinder.new(limits)
-  for (score, length) in runs { finder.push_run(score, length) }
-  finder
-}
-
 test "a dip limit of 0 bridges runs of zeros" {
-  var finder = fed_with_limits([(0, 4), (1, 3), (0, 2)], Limits(dip: 0))
+  var finder = fed(LimitedFinder.new(Limits(dip: 0)), [(0, 4), (1, 3), (0, 2)])
   finder.push(1)
   finder.push_run(0, 5)
   expect finder.position == 15
@@ -123,36 +141,33 @@ test "with limits too, a length of 0 adds nothing, and a negative one is refused
   expect as_tuples(finder.finish()) == [(0, 2, 6)]
 }
 
-fn found_after_ten(runs: [(Int, Int)], limits: Limits) -> List<(Int, Int, Int)> {
-  var finder = LimitedFinder.new(limits)
-  finder.push(10)
-  for (score, length) in runs { finder.push_run(score, length) }
-  as_tuples(finder.finish())
-}
-
 test "a dip takes in every item of its runs" {
-  expect found_after_ten([(-1, 3), (2, 4)], Limits(dip: 3)) == [(0, 8, 15)]
+  var any_total = LimitedFinder.new(Limits(dip: 3))
+  var strong_only = LimitedFinder.new(Limits(dip: 3, least_total: 9))
+  any_total.push(10)
+  strong_only.push(10)
+  expect as_tuples(fed(any_total, [(-1, 3), (2, 4)]).finish()) == [(0, 8, 15)]
 
   deeper = [(-1, 2), (-1, 2), (2, 4)]
-  expect found_after_ten(deeper, Limits(dip: 3)) == [(0, 1, 10), (5, 9, 8)]
-  expect found_after_ten(deeper, Limits(dip: 3, least_total: 9)) == [(0, 1, 10)]
+  expect as_tuples(fed(any_total, deeper).finish()) == [(0, 1, 10), (5, 9, 8)]
+  expect as_tuples(fed(strong_only, deeper).finish()) == [(0, 1, 10)]
 }
 
 test "a dip of a trillion items" {
   runs = [(2, trillion), (-1, trillion), (3, trillion)]
-  expect as_tuples(fed_with_limits(runs, Limits(dip: trillion)).finish())
+  expect as_tuples(fed(LimitedFinder.new(Limits(dip: trillion)), runs).finish())
     == [(0, 3 * trillion, 4 * trillion)]
-  expect as_tuples(fed_with_limits(runs, Limits(dip: trillion - 1)).finish())
+  expect as_tuples(fed(LimitedFinder.new(Limits(dip: trillion - 1)), runs).finish())
     == [(0, trillion, 2 * trillion), (2 * trillion, 3 * trillion, 3 * trillion)]
 }
 
 test "a loss that doesn't fit in an Int is deeper than any dip limit" {
-  finder = fed_with_limits([(most, 1), (least, trillion), (most, 1)], Limits(dip: most))
+  finder = fed(LimitedFinder.new(Limits(dip: most)), [(most, 1), (least, trillion), (most, 1)])
   expect as_tuples(finder.finish()) == [(0, 1, most), (trillion + 1, trillion + 2, most)]
 }
 
 test "a refused run leaves the dip as it was" {
-  var finder = fed_with_limits([(10, 1), (-1, 3)], Limits(dip: 3))
+  var finder = fed(LimitedFinder.new(Limits(dip: 3)), [(10, 1), (-1, 3)])
   expect finder.push_run(most, most) fails Overflow { position: 4 }
   expect finder.push_run(-1, most) fails Overflow(e) and e.position == last_position
   expect finder.take_settled() == []
@@ -175,75 +190,56 @@ fn Step.as_run(self) -> (Int, Int)? {
 }
 
 // Returns the finder as it is after the run's items have been pushed one at a time.
-fn after_items(take finder: Finder, score: Int, length: Int) -> Finder {
-  for _ in 0..length { finder.push(score) }
+fn after_items<F: AnyFinder>(take finder: F, score: Int, length: Int) -> F {
+  for _ in 0..length { finder.feed(score) }
   finder
 }
 
-test "a run does what its items do one at a time" (steps: List<Step>, is_nearly_full: Bool) {
-  var by_runs = fed([(0, if is_nearly_full { last_position - 20 } else { 0 })])
+// Takes the same steps with two copies of a new finder, one by runs and the other by single items.
+fn expect_runs_match_items<F: AnyFinder>(take finder: F, steps: [Step], is_nearly_full: Bool) {
+  var by_runs = fed(finder, [(0, if is_nearly_full { last_position - 20 } else { 0 })])
   var by_items = copy by_runs
   for step in steps {
     if step.as_run() is some((score, length)) {
       by_items = after_items(copy by_items, score, length) catch overflow {
-        expect by_runs.push_run(score, length) fails Overflow(e) and e == overflow
+        expect by_runs.feed_run(score, length) fails Overflow(e) and e == overflow
         continue
       }
 
-      by_runs.push_run(score, length)
+      by_runs.feed_run(score, length)
     } else {
-      expect by_runs.take_settled() == by_items.take_settled()
+      expect by_runs.settled_streaks() == by_items.settled_streaks()
     }
 
-    expect by_runs.position == by_items.position
+    expect by_runs.items() == by_items.items()
   }
 
-  expect by_runs.finish() == by_items.finish()
+  expect by_runs.last_streaks() == by_items.last_streaks()
 }
 
-fn limited_after_items(take finder: LimitedFinder, score: Int, length: Int) -> LimitedFinder {
-  for _ in 0..length { finder.push(score) }
-  finder
-}
+type LimitUpToTwelve = Int where 0 <= it <= 12
 
-type SmallLimit = Int where 0 <= it <= 12
-
-test "with limits, a run does what its items do one at a time" (
+test "a run does what its items do one at a time, with or without limits" (
   steps: List<Step>,
   is_nearly_full: Bool,
-  dip: SmallLimit?,
+  dip: LimitUpToTwelve?,
   is_dip_huge: Bool,
-  least_total: SmallLimit,
-  count: SmallLimit?,
+  least_total: LimitUpToTwelve,
+  count: LimitUpToTwelve?,
 ) {
   limits = Limits(dip.map(n => if is_dip_huge { n * (most / 12) } else { n }), least_total, count)
-  var by_runs = fed_with_limits([(0, if is_nearly_full { last_position - 20 } else { 0 })], limits)
-  var by_items = copy by_runs
-  for step in steps {
-    if step.as_run() is some((score, length)) {
-      by_items = limited_after_items(copy by_items, score, length) catch overflow {
-        expect by_runs.push_run(score, length) fails Overflow(e) and e == overflow
-        continue
-      }
-
-      by_runs.push_run(score, length)
-    } else {
-      expect by_runs.take_settled() == by_items.take_settled()
-    }
-
-    expect by_runs.position == by_items.position
-  }
-
-  expect by_runs.finish() == by_items.finish()
+  expect_runs_match_items(Finder.new(), steps, is_nearly_full)
+  expect_runs_match_items(LimitedFinder.new(limits), steps, is_nearly_full)
 }
 
 test "zeros can stand in for any refused run, unless the positions run out" (
   steps: List<Step>,
   is_nearly_full: Bool,
-  dip: SmallLimit?,
+  dip: LimitUpToTwelve?,
 ) {
   var items = if is_nearly_full { last_position - 20 } else { 0 }
-  var plain = fed([(0, items)]), limited = fed_with_limits([(0, items)], Limits(dip))
+  var plain = fed(Finder.new(), [(0, items)])
+  var limited = fed(LimitedFinder.new(Limits(dip)), [(0, items)])
   for (score, length) in steps.filter_map(step => step.as_run()) {
     if items + length > last_position {
       expect plain.push_run(0, length) fails Overflow(e) and e.position == last_position

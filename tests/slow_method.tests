@@ -172,13 +172,13 @@ test "scores and limits of any size" (
   }
 }
 
-type SmallLimit = Int where 0 <= it <= 5
+type LimitUpToFive = Int where 0 <= it <= 5
 
 test "a limited finder hands over just the final streaks that it keeps, and the rest at the finish" (
   steps: List<Step>,
-  dip: SmallLimit?,
-  least_total: SmallLimit,
-  count: SmallLimit?,
+  dip: LimitUpToFive?,
+  least_total: LimitUpToFive,
+  count: LimitUpToFive?,
 ) {
   set_time_limit(120s)
   limits = Limits(dip, least_total, count)
