@@ -44,6 +44,11 @@ test "each item is scored once, in order" {
   expect seen == [3, -1, 2]
 }
 
+test "a score function may run a search of its own" {
+  items: List<List<Int>> = [[1, -1, 1, -1, 1], [-4], [2, -2, 2, -2, 2], [0], [-1], [3, -3, 3]]
+  expect as_tuples(find(items, item => found(item).size - 1)) == [(0, 3, 3), (5, 6, 1)]
+}
+
 test "a total that's too large is refused, at the item that makes it so" {
   expect found([most - 1, 1]) == [(0, 2, most)]
   expect found([most, 1]) fails Overflow { position: 1 }
@@ -64,6 +69,13 @@ test "nothing is scored after the item that overflows" {
 test "losses never overflow" {
   expect found([least, least, 5, least, least]) == [(2, 3, 5)]
   expect found([most, least, most, -most, most]) == [(0, 1, most), (2, 3, most), (4, 5, most)]
+}
+
+test "a finder that's fed nothing has no streaks" {
+  var finder = Finder.new(), limited = LimitedFinder.new(Limits(dip: 0, count: 1))
+  expect finder.position == 0 and limited.position == 0
+  expect finder.take_settled() == [] and limited.take_settled() == []
+  expect finder.finish() == [] and limited.finish() == []
 }
 
 test "a streak is handed over once, as soon as no later score can change it" {

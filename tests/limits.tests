@@ -41,6 +41,16 @@ test "streaks settle as soon as a dip is too deep" {
     == [[], [], [], [(0, 1, 10), (2, 3, 1)], [], [(4, 5, 2)], [], [(6, 7, 4)]]
 }
 
+test "a copy of a finder carries on by itself, from partway through a dip" {
+  var original = LimitedFinder.new(Limits(dip: 3))
+  for score in [5, -3] { original.push(score) }
+  var copied = copy original
+  original.push(4)
+  for score in [-1, 6] { copied.push(score) }
+  expect as_tuples(original.finish()) == [(0, 3, 6)]
+  expect as_tuples(copied.finish()) == [(0, 1, 5), (3, 4, 6)]
+}
+
 test "only an allowed stretch can overflow" {
   expect found([most, -5, 6], Limits(dip: 4)) == [(0, 1, most), (2, 3, 6)]
   expect found([most, -5, 6], Limits(dip: 5)) fails Overflow { position: 2 }
@@ -52,6 +62,10 @@ test "the least total keeps the streaks that reach it" {
   expect found(scores, Limits(least_total: 4)) == [(0, 1, 4), (4, 5, 7), (6, 7, 4)]
   expect found(scores, Limits(least_total: each(1, 0, -5, least)))
     == [(0, 1, 4), (2, 3, 2), (4, 5, 7), (6, 7, 4)]
+}
+
+test "the least total can be the largest Int" {
+  expect found([most - 1, -most, most - 1, 1], Limits(least_total: most)) == [(2, 4, most)]
 }
 
 test "the least total applies after the dip limit" {
@@ -102,6 +116,11 @@ test "a negative limit is refused" {
   expect Limits(dip: 0, count: -1) fails :count(-1)
   expect "{streaks.NegativeLimit.count(-2)}" == "the count is -2, but it can't be negative"
   expect "{streaks.NegativeLimit.dip(-1)}" == "the dip limit is -1, but it can't be negative"
+}
+
+test "if both limits are negative, the error names the dip limit" {
+  expect Limits(dip: -1, count: -2) fails streaks.NegativeLimit(e)
+    and "{e}" == "the dip limit is -1, but it can't be negative"
 }
 
 test "each item is scored once, in order, and none after an overflow" {

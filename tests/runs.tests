@@ -175,6 +175,18 @@ test "a refused run leaves the dip as it was" {
   expect as_tuples(finder.take_settled()) == [(0, 1, 10)]
 }
 
+test "a dip that's refused for want of a position settles nothing" {
+  full = 1 << 56
+  var finder = fed(LimitedFinder.new(Limits(dip: 1)), [(0, full - 1)])
+  finder.push(3)
+  expect finder.push(-3) fails Overflow(e) and e.position == full
+  expect finder.push_run(1, -1) fails NegativeLength { length: -1 }
+  finder.push_run(1, 0)
+  expect finder.position == full
+  expect finder.take_settled() == []
+  expect as_tuples(finder.finish()) == [(full - 1, full, 3)]
+}
+
 // Scores near the ends of an Int make some runs overflow partway through.
 type SmallScore = Int where -4 <= it <= 3
 type SmallLength = Int where 0 <= it <= 6
