@@ -217,7 +217,7 @@ Where the proofs stop:
 ## What's only tested
 
 - That `find` and `find_limited` work on other types of item, and score each one once, in order, stopping at an overflow.
-- Linear time and memory. test/large.stet runs 4 million items through `find` and a Finder, in six shapes, including one that takes quadratic time without back links, and one full of zeros and ties. It fails if a run takes over a second plus 2 µs an item, or over 1 MiB plus 400 bytes an item. `find` has taken 4 to 60 ns an item, depending on the shape and the machine.
+- Linear time and memory. test/large.stet runs 4 million items through `find` and a Finder, in six shapes, including one that takes quadratic time without back links, and one full of zeros and ties. It fails if a search takes over a second plus 2 µs an item, or over 1 MiB plus 400 bytes an item. `find` has taken 4 to 60 ns an item, depending on the shape and the machine.
 - That a Finder whose streaks are taken as it goes stays small in bytes. The same script gives one 16 million scores, under a limit of 1 MiB.
 - Time and memory with limits, including the count's logarithm. The same script runs 16 million scores under 1 MiB with a least total or a small count, keeps the best million of two million rising streaks, and runs a dip that's 4 million items long, all within the time limit above.
 - That a run's length costs nothing. The same script feeds a million pairs of runs, of up to two billion items each, and three runs of a trillion. Each case gets a second and 1 MiB.

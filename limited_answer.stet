@@ -13,7 +13,7 @@ pub spec fn is_limited_answer(heights: [Int], limits: Limits, kept: [Streak]) ->
 // A search of these covers lists of any size, where one of plain Lists wouldn't.
 pub spec data AllStreaks { list: [Streak] }
 
-// Whether no run of items within a stretch loses more than the dip limit.
+// Whether no stretch within this one loses more than the dip limit.
 pub spec fn is_allowed(heights: [Int], dip: Int?, start: Int, end: Int) -> Bool {
   0 <= start <= end < heights.size
     and if dip is some(limit) {

@@ -4,7 +4,7 @@ part of streaks
 
 // Only Limits.new can make one of these, so a search never starts with a limit that's negative.
 pub type Limits {
-  // No streak contains a run of items that loses, in total, more than this.
+  // No streak contains a stretch that loses, in total, more than this.
   pub readonly dip: Limit?,
 
   // Only the streaks that total at least this are kept.

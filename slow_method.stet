@@ -51,7 +51,7 @@ spec fn best_prefix(scores: [Int], dip: Int?, from: Int, to: Int) -> Stretch {
   }
 }
 
-// Whether some run of items within a stretch loses, in total, more than the dip limit.
+// Whether some stretch within this one loses, in total, more than the dip limit.
 pub spec fn dips_too_deep(scores: [Int], dip: Int?, start: Int, end: Int) -> Bool {
   0 <= start <= end <= scores.size and dip is some(limit) and any to in start..end + 1 {
     any from in start..to { scores[from..to].sum() < -limit }

@@ -1,11 +1,11 @@
-// Runs large sequences through a built program, under limits on time and memory, and prints how
+// Searches large sequences in a built program, within a budget of time and memory, and prints how
 // long each took. The first argument, if there is one, is how many items to use.
 import random
 import streaks { Finder, LimitedFinder, Limits, Streak }
 import tasks
 
 data WrongAnswer { shape: Text }
-data OverLimit { shape: Text, report: Text }
+data OverBudget { shape: Text, report: Text }
 
 // An item takes about 10 ns, so this leaves room for a slow machine. A quadratic search of the
 // usual four million items would take hours.
@@ -14,25 +14,26 @@ const bytes_per_item = 400
 const small_memory = 1 << 20
 
 // Fails if work takes more than linear time, or more memory than this.
-fn run_limited<E: Copy>(
+fn measure_linear<E: Copy>(
   shape: Str,
   size: Int,
   memory: Int,
   work: concurrent fn() -> List<Streak> fails E,
 ) -> List<Streak> {
-  run_within("{shape}: {size} items", time_per_item * size + 1s, memory, work)
+  measure("{shape}: {size} items", time_per_item * size + 1s, memory, work)
 }
 
-fn run_within<E: Copy>(
+// Prints how long work takes, and fails if it needs more time or memory than this.
+fn measure<E: Copy>(
   shape: Str,
   time: Duration,
   memory: Int,
   work: concurrent fn() -> List<Streak> fails E,
 ) -> List<Streak> {
-  limits = tasks.Limits { cpu: :total(time), memory }
+  budget = tasks.Limits { cpu: :total(time), memory }
   start = Clock.monotonic()
-  found = tasks.isolated(limits: limits, () => work()) catch tasks.StopReport(report) {
-    fail OverLimit { shape, report: "{report}" }
+  found = tasks.isolated(limits: budget, () => work()) catch tasks.StopReport(report) {
+    fail OverBudget { shape, report: "{report}" }
   }
 
   Console.print("{shape} in {Clock.monotonic() - start}")
@@ -53,9 +54,9 @@ fn take_after_every_push(scores: [Int]) -> List<Streak> {
 // Finds the streaks both at once and gradually, and checks that they're the same.
 fn find_both_ways(shape: Str, scores: [Int]) -> List<Streak> {
   memory = bytes_per_item * scores.size + small_memory
-  found = run_limited(shape, scores.size, memory, () => streaks.find(scores, score => score))
+  found = measure_linear(shape, scores.size, memory, () => streaks.find(scores, score => score))
   taken =
-    run_limited("{shape}, gradually", scores.size, memory, () => take_after_every_push(scores))
+    measure_linear("{shape}, gradually", scores.size, memory, () => take_after_every_push(scores))
   if taken != found { fail WrongAnswer { shape } }
   found
 }
@@ -117,9 +118,9 @@ fn streaks_of_round(round: Int) -> List<Streak> {
   [Streak { start: at, end: at + 1, total: 3 }, Streak { start: at + 2, end: at + 3, total: 1 }]
 }
 
-// The limit on memory doesn't grow with the stream, and is much less than a byte for each streak.
+// The budget of memory doesn't grow with the stream, and is much less than a byte for each streak.
 fn check_stream(rounds: Int) {
-  left = run_limited("stream", 4 * rounds, small_memory, () => stream(rounds))
+  left = measure_linear("stream", 4 * rounds, small_memory, () => stream(rounds))
   if left != streaks_of_round(rounds - 1) { fail WrongAnswer { shape: "stream" } }
 }
 
@@ -136,13 +137,14 @@ fn feed_limited(scores: [Int], limits: Limits) -> List<Streak> {
 
 // Checks that a search with limits gives these streaks, both at once and gradually.
 fn check_limits(shape: Str, scores: [Int], limits: Limits, memory: Int, expected: [Streak]) {
-  found = run_limited(
+  found = measure_linear(
     shape,
     scores.size,
     memory,
     () => streaks.find_limited(scores, score => score, limits),
   )
-  taken = run_limited("{shape}, gradually", scores.size, memory, () => feed_limited(scores, limits))
+  taken =
+    measure_linear("{shape}, gradually", scores.size, memory, () => feed_limited(scores, limits))
   if found != expected or taken != expected { fail WrongAnswer { shape } }
 }
 
@@ -222,20 +224,24 @@ fn feed_three_runs(length: Int) -> List<Streak> {
 fn check_runs() {
   for length in [10, 1_000, 1_000_000_000] {
     shape = "a million pairs of runs of {length}"
-    found = run_within(shape, 1s, small_memory, () => feed_pairs_of_runs(length))
-    if found != [run_at(0, length, 1), run_at(3, length, 1)] { fail WrongAnswer { shape } }
+    found = measure(shape, 1s, small_memory, () => feed_pairs_of_runs(length))
+    if found != [streak_of_run(0, length, 1), streak_of_run(3, length, 1)] {
+      fail WrongAnswer { shape }
+    }
   }
 
   for length in [10, 1_000_000_000_000] {
     shape = "three runs of {length}"
-    found = run_within(shape, 1s, small_memory, () => feed_three_runs(length))
+    found = measure(shape, 1s, small_memory, () => feed_three_runs(length))
     whole = Streak { start: 0, end: 3 * length, total: 4 * length }
-    if found != [whole, run_at(0, length, 2), run_at(2, length, 3)] { fail WrongAnswer { shape } }
+    if found != [whole, streak_of_run(0, length, 2), streak_of_run(2, length, 3)] {
+      fail WrongAnswer { shape }
+    }
   }
 }
 
 // The streak that's one run of this score, after this many lengths.
-fn run_at(lengths: Size, length: Size, score: Int) -> Streak {
+fn streak_of_run(lengths: Size, length: Size, score: Int) -> Streak {
   Streak { start: lengths * length, end: (lengths + 1) * length, total: score * length }
 }
 

@@ -6,7 +6,7 @@ import streaks { Finder, LimitedFinder, Limits, Overflow, Streak }
 // Its total is wider than an Int, so that the slow method never overflows.
 data Stretch { start: Size, end: Size, total: i128 }
 
-// Whether a run that ends with the last of these scores loses more than the dip limit.
+// Whether a stretch that ends with the last of these scores loses more than the dip limit.
 fn ends_too_deep(scores: [Int], dip: Int?) -> Bool {
   limit = dip else return false
   var loss: i128 = 0

@@ -31,7 +31,7 @@ fn print_rallies(prices: [Int]) {
 }
 
 // A claim of the user's own rests on the package's, for another type of item.
-fn vowel_rich_runs(words: [Word]) -> List<Streak> {
+fn vowel_rich_streaks(words: [Word]) -> List<Streak> {
   claim if succeeds {
     every streak in result { streak.total > 0 }
   }
@@ -108,7 +108,7 @@ fn main() {
   print_gc_rich_regions("ATGCGAGCTTATCC")
   print_first_and_last([Word { text: "heron", weight: 2 }])
   print_rallies([3, 5, 4, 6])
-  _ = vowel_rich_runs([Word { text: "eager", weight: 0 }])
+  _ = vowel_rich_streaks([Word { text: "eager", weight: 0 }])
   print_with_zero_for_overflow([4, -5, 3])
   print_without_zeros([4, 0, 3])
   print_runs_with_hint(Env.args().map(arg => arg.to_int() else 0))
