@@ -122,8 +122,8 @@ pub fn Finder.push(edit self, score: Int) fails Overflow {
   claim if fails Overflow(overflow) { overflow.position == old @position }
 
   proof run_overflows(@scores, @level, score, 1)
-  level = check_run(@position, @level, score, 1)
-  @add_run(score, 1, level)
+  next_level = level_after_or_fail(@position, @level, score, 1)
+  @add_run(score, 1, next_level)
 }
 
 // Adds length items that all have this score, at the cost of one. If any of them would be refused,
@@ -159,8 +159,8 @@ pub fn Finder.push_run(edit self, score: Int, length: Int) fails Overflow | Nega
   spec refused = first_overflow(@position, @level, score).position
   prove if refused < end { is_refused(after, refused) }
 
-  level = check_run(@position, @level, score, length)
-  @add_run(score, length, level)
+  next_level = level_after_or_fail(@position, @level, score, length)
+  @add_run(score, length, next_level)
 }
 
 // No streak starts or ends partway through a run, so it's one gain or loss that's several items
@@ -168,9 +168,9 @@ pub fn Finder.push_run(edit self, score: Int, length: Int) fails Overflow | Nega
 //
 // Keep failures out of it. A caller's proof looks inside push but no deeper, and if the caller
 // catches a failure, it has to see there that nothing was added (test/loops.sh).
-inline fn Finder.add_run(edit self, score: Int, length: RunLength, level: Int) {
+inline fn Finder.add_run(edit self, score: Int, length: RunLength, next_level: SignedLevel) {
   require @position + length <= Size.largest()
-  require level_after(@level, score, length) == level
+  require level_after(@level, score, length) == next_level
 
   claim @scores == old @scores + repeated(score, length) and @taken == old @taken
   claim @position == old @position + length
@@ -191,7 +191,7 @@ inline fn Finder.add_run(edit self, score: Int, length: RunLength, level: Int) {
   @position += length
   @scores = proof_only(@scores + repeated(score, length))
   if score > 0 {
-    visits = add_gain(edit @candidates, start, @position, @level, level, @scores)
+    visits = add_gain(edit @candidates, start, @position, @level, next_level, @scores)
     @visits = proof_only(@visits + visits)
 
     spec kept = @taken.size + @settled.size + @candidates.size - 1
@@ -200,12 +200,12 @@ inline fn Finder.add_run(edit self, score: Int, length: RunLength, level: Int) {
     prove streaks_so_far(@taken, @settled, @candidates) == found[..kept] + [newest]
   } else {
     // No stretch can gain by reaching back across the lowest point.
-    if level <= 0 { settle(edit @candidates, edit @settled) }
+    if next_level <= 0 { settle(edit @candidates, edit @settled) }
 
     proof loss_keeps_answer(heights, after, found)
   }
 
-  @level = max(level, 0)
+  @level = max(next_level, 0)
 }
 
 // Removes and returns the streaks that have settled, in order. A streak settles once the running
