@@ -221,5 +221,5 @@ Where the proofs stop:
 - That a Finder whose streaks are taken as it goes stays small in bytes. The same script gives one 16 million scores, under a limit of 1 MiB.
 - Time and memory with limits, including the count's logarithm. The same script runs 16 million scores under 1 MiB with a least total or a small count, keeps the best million of two million rising streaks, and runs a dip that's 4 million items long, all within the time limit above.
 - That a run's length costs nothing. The same script feeds a million pairs of runs, of up to two billion items each, and three runs of a trillion. Each case gets a second and 1 MiB.
-- What a new user sees. test/user.sh adds the package to a new project, expects no warning, runs the examples above, proves eleven callers under `must not panic`, and checks that a negative limit can't be set directly.
+- What a new user sees. test/user.sh adds the package to a new project, expects no warning, runs the examples above, proves twelve callers under `must not panic`, and checks that a negative limit can't be set directly.
 - Which loops need no hint, since that depends on the prover's search. test/loops.sh proves callers of each kind above, and one with the hint. It releases them all, with one more that needs a longer search, and checks what seven of them print.

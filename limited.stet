@@ -4,6 +4,8 @@
 // The limits aren't fields of Finder, because one more byte there stops the compiler from keeping
 // it in registers, which slows every search. Its callers' own claims also rely on it having no
 // limits.
+//
+// The top of streaks.stet explains the claims that are marked "For callers' loops".
 
 part of streaks
 
@@ -78,7 +80,10 @@ pub type LimitedFinder {
 const cliff = Int.min_value()
 
 pub fn LimitedFinder.new(limits: Limits) -> LimitedFinder {
-  claim result.position == 0 and result.scores == [] and result.taken == []
+  // For callers' loops.
+  claim result.position == 0
+
+  claim result.scores == [] and result.taken == []
   claim identical(result.limits, limits)
 
   LimitedFinder {
@@ -97,9 +102,9 @@ pub fn LimitedFinder.new(limits: Limits) -> LimitedFinder {
 // Adds the next item's score. A score that's refused changes nothing.
 pub fn LimitedFinder.push(edit self, score: Int) fails Overflow {
   claim if succeeds { @scores == old @scores + [score] and @taken == old @taken }
-  claim if succeeds { @position == old @position + 1 }
 
-  // These are for a caller's loop, as in Finder.push.
+  // For callers' loops.
+  claim if succeeds { @position == old @position + 1 }
   claim @scores.size == old @scores.size + (if succeeds { 1 } else { 0 })
   claim @finder.scores.size == old @finder.scores.size + (if succeeds { 1 } else { 0 })
 
@@ -139,7 +144,7 @@ pub fn LimitedFinder.push_run(edit self, score: Int, length: Int) fails Overflow
     @scores == old @scores + repeated(score, length) and @taken == old @taken
   }
 
-  // These are for a caller's loop, as in Finder.push.
+  // For callers' loops.
   claim @position == old @position + (if succeeds { length } else { 0 })
   claim @scores.size == old @scores.size + (if succeeds { length } else { 0 })
   claim @finder.scores.size == old @finder.scores.size + (if succeeds { length } else { 0 })
@@ -193,9 +198,8 @@ pub fn LimitedFinder.take_settled(edit self) -> List<Streak> {
     result == []
   }
 
+  // For callers' loops.
   claim @position == old @position and result.all(streak => streak.start < streak.end <= @position)
-
-  // This says the same, for a caller's loop that pushes within a branch (test/loops.sh).
   claim result.all(streak => streak.end <= @scores.size)
 
   // It keeps no record of them.
@@ -218,6 +222,8 @@ pub fn LimitedFinder.take_settled(edit self) -> List<Streak> {
 // Ends the sequence, and returns every streak that's kept and hasn't been taken yet, in order.
 pub fn LimitedFinder.finish(take self) -> List<Streak> {
   claim is_limited_answer(heights_of(old @scores), old @limits, old @taken + result)
+
+  // For callers' loops.
   claim result.all(streak => streak.start < streak.end <= old @position)
 
   spec heights = heights_of(@scores)

@@ -11,6 +11,19 @@ must terminate
 part candidates, overflow, answer, proofs/finder, proofs/links, proofs/runs
 part limits, limited, shortlist, limited_answer, proofs/dips, proofs/shortlist
 
+// Some groups of claims, here and in limited.stet, are marked "For callers' loops". They follow
+// from the other claims, and the package's own proofs pass without them. They repeat how far a
+// finder has got, and so where its streaks can end, in forms that the prover finds when it has to
+// show that a caller's slices are in range with no hint.
+//
+// None of them is safe to drop or reword, and adding one isn't safe either, since that search has a
+// limit and any change can push a caller past it. That's why the two kinds of finder don't have the
+// same ones. If Finder.push_run claimed its position, as LimitedFinder.push_run does, the caller
+// runs_of_varying_lengths in test/loops.sh would lose its release.
+//
+// test/loops.sh and test/user.sh notice the loss of most of these claims, but not all, and they try
+// only a sample of callers. So if you have to change one, compare more callers before and after.
+
 // A maximal high-scoring stretch. Its items are items[start..end], so end is one past the last.
 pub data Streak { start: Size, end: Size, total: Int }
 
@@ -110,8 +123,7 @@ pub fn Finder.new() -> Finder {
 pub fn Finder.push(edit self, score: Int) fails Overflow {
   claim if succeeds { @scores == old @scores + [score] and @taken == old @taken }
 
-  // These follow from the other claims, but a caller's loop needs them in this form to be proved
-  // with no invariant. It needs the second if it pushes within a branch (test/loops.sh).
+  // For callers' loops.
   claim @position == old @position + (if succeeds { 1 } else { 0 })
   claim @scores.size == old @scores.size + (if succeeds { 1 } else { 0 })
 
@@ -136,7 +148,7 @@ pub fn Finder.push_run(edit self, score: Int, length: Int) fails Overflow | Nega
     @scores == old @scores + repeated(score, length) and @taken == old @taken
   }
 
-  // This is for a caller's loop, as in push.
+  // For callers' loops.
   claim @scores.size == old @scores.size + (if succeeds { length } else { 0 })
 
   claim fails == (length < 0 or any at in old @position..end { is_refused(after, at) })
@@ -173,6 +185,8 @@ inline fn Finder.add_run(edit self, score: Int, length: RunLength, next_level: S
   require level_after(@level, score, length) == next_level
 
   claim @scores == old @scores + repeated(score, length) and @taken == old @taken
+
+  // For callers' loops.
   claim @position == old @position + length
   claim @scores.size == old @scores.size + length
 

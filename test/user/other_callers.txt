@@ -48,8 +48,8 @@ fn close(take finder: Finder) -> List<Streak> {
   finder.finish()
 }
 
-// These two loops leave their streaks until the end, and have no hint. So the prover has to see for
-// itself how far push moves.
+// These three loops leave their streaks until the end, and have no hint. So the prover has to see
+// for itself how far push moves.
 fn print_with_zero_for_overflow(scores: [Int]) {
   var finder = LimitedFinder.new(Limits(dip: 3))
   for score in scores { finder.push(score) catch _ { finder.push(0) } }
@@ -63,6 +63,15 @@ fn print_without_zeros(scores: [Int]) {
   }
 
   for streak in finder.finish() { Console.print("{scores[..streak.end]}") }
+}
+
+fn print_regions(depths: [Int]) {
+  var finder = Finder.new()
+  for depth in depths {
+    if depth > 3 { finder.push(2) } else { finder.push(-3) }
+  }
+
+  for streak in finder.finish() { Console.print("{depths[streak.start..streak.end]}") }
 }
 
 // README.md's hint is enough for runs of varying lengths, some of which are refused.
@@ -111,6 +120,7 @@ fn main() {
   _ = vowel_rich_streaks([Word { text: "eager", weight: 0 }])
   print_with_zero_for_overflow([4, -5, 3])
   print_without_zeros([4, 0, 3])
+  print_regions([5, 6, 0, 0, 9])
   print_runs_with_hint(Env.args().map(arg => arg.to_int() else 0))
   _ = close(Finder.new())
   print_best_words([Word { text: "heron", weight: 2 }], Env.args().size - 1, 3)
