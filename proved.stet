@@ -2,12 +2,12 @@
 // only here for its proofs, and the package's users can't import it.
 import ./slow_method {
   agrees_with_slow_method, allowed_unless_too_deep, as_stretches, best_stretch, dips_too_deep,
-  slow_method, stretch,
+  slow_method, stretch, totals_are_climbs,
 }
 import ./streaks {
   AllStreaks, Finder, LimitedFinder, Limits, Overflow, Streak, are_best, are_in_order, covers,
-  heights_of, is_allowed, is_allowed_answer, is_answer, is_choice, is_limited_answer,
-  is_refused_within, last_lowest, overflows_within, reaching, repeated, rises,
+  heights_of, heights_of_prefix, is_allowed, is_allowed_answer, is_answer, is_choice,
+  is_limited_answer, is_refused_within, last_lowest, overflows_within, reaching, repeated, rises,
 }
 
 part proved_limits
@@ -183,13 +183,5 @@ proof fn has_a_best_stretch(scores: [Int], found: [Streak]) {
     best = best_stretch(scores, none, 0, scores.size)
     prove 0 < stretch(scores, at, at + 1).total <= best.total
     prove found[slow_method(scores, none, 0, best.start).size].total == best.total
-  }
-}
-
-proof fn totals_are_climbs(scores: [Int]) {
-  spec heights = heights_of(scores)
-
-  claim every end in 0..scores.size + 1 {
-    every start in 0..end { scores[start..end].sum() == heights[end] - heights[start] }
   }
 }

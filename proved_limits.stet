@@ -130,12 +130,8 @@ proof fn still_fits(scores: [Int], more: [Int], dip: Int?) {
   require every at in scores.size..scores.size + more.size { not is_refused_within(after, dip, at) }
 
   claim every end in 0..after.size { not overflows_within(after, dip, end) } by {
-    earlier_heights_stay(scores, more)
+    heights_of_prefix(scores + more, scores.size)
   }
-}
-
-proof fn earlier_heights_stay(scores: [Int], more: [Int]) {
-  claim every at in 0..scores.size + 1 { heights_of(scores + more)[at] == heights_of(scores)[at] }
 }
 
 proof fn all_allowed_unless_too_deep(scores: [Int], dip: Int?) {

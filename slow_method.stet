@@ -103,14 +103,13 @@ proof fn agrees_between(
 
   claim as_stretches(found[first..last]) == slow_method(scores, dip, from, to)
 
+  totals_are_climbs(scores)
   best = best_stretch(scores, dip, from, to)
   if best.total > 0 {
     best_rises(scores, dip, from, to)
     prove covers(found, best.start, best.end)
     if found.find_where(streak => streak.start <= best.start and best.end <= streak.end)
         is some(index) {
-      total_is_climb(scores, best.start, best.end)
-      total_is_climb(scores, found[index].start, found[index].end)
       allowed_unless_too_deep(scores, dip, found[index].start, found[index].end)
 
       // The streak that contains the best stretch would beat it if it were any longer.
@@ -119,7 +118,6 @@ proof fn agrees_between(
       agrees_between(scores, dip, found, best.end, to, index + 1, last)
     }
   } else if first < last {
-    total_is_climb(scores, found[first].start, found[first].end)
     allowed_unless_too_deep(scores, dip, found[first].start, found[first].end)
   }
 }
@@ -132,15 +130,12 @@ proof fn best_rises(scores: [Int], dip: Int?, from: Int, to: Int) {
   spec heights = heights_of(scores)
   claim rises(heights, best.start, best.end)
 
-  total_is_climb(scores, best.start, best.end)
+  totals_are_climbs(scores)
   prove every at in best.start + 1..best.end + 1 { heights[best.start] < heights[at] } by {
-    total_is_climb(scores, at, best.end)
     prove not dips_too_deep(scores, dip, at, best.end)
   }
 
-  prove every at in best.start..best.end { heights[at] < heights[best.end] } by {
-    total_is_climb(scores, best.start, at)
-  }
+  prove every at in best.start..best.end { heights[at] < heights[best.end] }
 }
 
 pub proof fn allowed_unless_too_deep(scores: [Int], dip: Int?, start: Int, end: Int) {
@@ -148,16 +143,13 @@ pub proof fn allowed_unless_too_deep(scores: [Int], dip: Int?, start: Int, end: 
   claim is_allowed(heights_of(scores), dip, start, end)
     == not dips_too_deep(scores, dip, start, end)
 
-  prove every to in start..end + 1 {
-    every from in start..to {
-      scores[from..to].sum() == heights_of(scores)[to] - heights_of(scores)[from]
-    }
-  } by {
-    total_is_climb(scores, from, to)
-  }
+  totals_are_climbs(scores)
 }
 
-proof fn total_is_climb(scores: [Int], start: Int, end: Int) {
-  require 0 <= start <= end <= scores.size
-  claim scores[start..end].sum() == heights_of(scores)[end] - heights_of(scores)[start]
+pub proof fn totals_are_climbs(scores: [Int]) {
+  spec heights = heights_of(scores)
+
+  claim every end in 0..scores.size + 1 {
+    every start in 0..end { scores[start..end].sum() == heights[end] - heights[start] }
+  }
 }

@@ -22,12 +22,10 @@ spec fn mirrors_at(heights: [Int], dip: Int?, passed: [Int], end: Int) -> Bool {
 
 // Since cut, which is where the last cliff ended, the two have moved together.
 spec fn is_in_step(heights: [Int], dip: Int?, passed: [Int], cut: Int) -> Bool {
-  0 <= cut < heights.size
-    and passed.size == heights.size
+  move_alike(heights, passed, cut)
     and is_lowest(passed, cut)
     and settles_at(heights, dip, cut)
     and is_allowed(heights, dip, cut, heights.size - 1)
-    and every at in cut..heights.size { passed[at] - passed[cut] == heights[at] - heights[cut] }
 }
 
 // Whether the last height is this far below the peak since cut.

@@ -60,7 +60,7 @@ proof fn gain_extends_answer(
   }
 }
 
-proof fn heights_of_prefix(scores: [Int], size: Int) {
+internal proof fn heights_of_prefix(scores: [Int], size: Int) {
   require 0 <= size <= scores.size
   claim heights_of(scores[..size]) == heights_of(scores)[..size + 1]
 }
