@@ -2,6 +2,8 @@
 //
 // It's put in terms of heights: the running total before each item, and after the last. The total
 // of scores[start..end] is then heights[end] - heights[start].
+//
+// limited_answer.stet has forms of some of these that take a dip limit, and pairs them up.
 
 part of streaks
 

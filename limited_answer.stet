@@ -1,5 +1,15 @@
 // Says what the right answer is under limits, in the terms of answer.stet. Nothing here is
 // compiled.
+//
+// With no dip limit, each of these is the same as one in answer.stet, as plain_is_no_dip_limit
+// proves in proved_limits.stet. Both forms stay, since users' own claims can name them.
+//
+//   is_allowed_answer       is_answer
+//   overflows_within        overflows_at
+//   first_overflows_within  first_overflows_at
+//   is_refused_within       is_refused
+//   settles_at              is_lowest
+//   last_settling           last_lowest
 
 part of streaks
 

@@ -6,8 +6,10 @@ import ./slow_method {
 }
 import ./streaks {
   AllStreaks, Finder, LimitedFinder, Limits, Overflow, Streak, are_best, are_in_order, covers,
-  heights_of, heights_of_prefix, is_allowed, is_allowed_answer, is_answer, is_choice,
-  is_limited_answer, is_refused_within, last_lowest, overflows_within, reaching, repeated, rises,
+  first_overflows_at, first_overflows_within, heights_of, heights_of_prefix, is_allowed,
+  is_allowed_answer, is_answer, is_choice, is_limited_answer, is_lowest, is_refused,
+  is_refused_within, last_lowest, last_settling, overflows_at, overflows_within, reaching, repeated,
+  rises, settles_at,
 }
 
 part proved_limits

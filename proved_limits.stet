@@ -122,6 +122,16 @@ pub fn feed_with_limits(steps: [Step], limits: Limits) -> (List<Int>, List<Strea
   (accepted, found, at_once)
 }
 
+// The terms for a plain search are those for a limited one, with no dip limit.
+pub proof fn plain_is_no_dip_limit(heights: [Int], found: [Streak], point: Int) {
+  claim is_answer(heights, found) == is_allowed_answer(heights, none, found)
+  claim overflows_at(heights, point) == overflows_within(heights, none, point)
+  claim first_overflows_at(heights, point) == first_overflows_within(heights, none, point)
+  claim is_refused(heights, point) == is_refused_within(heights, none, point)
+  claim is_lowest(heights, point) == settles_at(heights, none, point)
+  claim if heights.size > 0 { last_lowest(heights) == last_settling(heights, none) }
+}
+
 proof fn still_fits(scores: [Int], more: [Int], dip: Int?) {
   spec heights = heights_of(scores)
   spec after = heights_of(scores + more)

@@ -54,13 +54,14 @@ proof fn still_follows(
 ) {
   spec heights = heights_of(scores)
   spec passed = heights_of(passed_scores)
+  spec total = score * length
 
   require length > 0, follows(heights, dip, passed, cut, depth)
   require every height in passed { passed[scores.size] - height <= Int.max_value() }
   require if deeper is some(next) {
-    if dip is some(limit) { next == max(depth - score * length, 0) and next <= limit }
+    if dip is some(limit) { next == max(depth - total, 0) and next <= limit }
   } else {
-    dip is some(limit) and 0 <= limit < depth - score * length
+    dip is some(limit) and 0 <= limit < depth - total
   }
 
   spec end = scores.size + length

@@ -1,5 +1,5 @@
-// What a run does to the heights. The other proofs only need to know that they move one way, and
-// where they end, so the multiplication stays here.
+// What a run does to the heights. Only this file works out the height after each of a run's items.
+// The other proofs just need to know that the heights move one way, and by how much in all.
 
 part of streaks
 
