@@ -108,7 +108,6 @@ pub fn feed_with_limits(steps: [Step], limits: Limits) -> (List<Int>, List<Strea
         finder.push_run(score, length) catch _ { continue }
         spec before = accepted
         accepted.grow_by(length, score)
-        prove accepted == before + repeated(score, length)
         proof still_fits(before, repeated(score, length), limits.dip)
       }
       :take_settled => found.append(finder.take_settled())

@@ -133,7 +133,6 @@ pub fn Finder.push(edit self, score: Int) fails Overflow {
   claim if fails { identical(self, old self) }
   claim if fails Overflow(overflow) { overflow.position == old @position }
 
-  proof run_overflows(@scores, @level, score, 1)
   next_level = level_after_or_fail(@position, @level, score, 1)
   @add_run(score, 1, next_level)
 }

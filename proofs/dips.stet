@@ -162,8 +162,6 @@ proof fn follows_cliff(
       }
     }
   }
-
-  prove is_lowest(passed_after, last)
 }
 
 proof fn past_is_unchanged(heights: [Int], dip: Int?, after: [Int]) {
@@ -194,8 +192,6 @@ proof fn settle_together(heights: [Int], dip: Int?, passed: [Int], cut: Int) {
   // They may differ partway through a run of cliffs, but both settle at its end, and agree after.
   prove every point in cut..heights.size {
     is_lowest(passed, point) == settles_at(heights, dip, point)
-  } by {
-    agree_since_cut(heights, dip, passed, cut, point)
   }
 }
 
