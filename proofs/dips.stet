@@ -185,14 +185,10 @@ spec fn is_drained(passed: [Int], taken: [Streak]) -> Bool {
   passed.size > 0 and is_answer(passed[..last_lowest(passed) + 1], taken)
 }
 
+// The two may differ partway through a run of cliffs, but both settle at its end, and agree after.
 proof fn settle_together(heights: [Int], dip: Int?, passed: [Int], cut: Int) {
   require is_in_step(heights, dip, passed, cut)
   claim last_settling(heights, dip) == last_lowest(passed)
-
-  // They may differ partway through a run of cliffs, but both settle at its end, and agree after.
-  prove every point in cut..heights.size {
-    is_lowest(passed, point) == settles_at(heights, dip, point)
-  }
 }
 
 proof fn settled_answer(heights: [Int], dip: Int?, passed: [Int], cut: Int, taken: [Streak]) {

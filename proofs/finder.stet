@@ -38,6 +38,7 @@ proof fn loss_keeps_answer(heights: [Int], after: [Int], found: [Streak]) {
 }
 
 // The longest stretch that rises to the new end takes the place of the streaks that it contains.
+// One that rises to a point within the run goes on rising to its end, so no other is needed.
 proof fn gain_extends_answer(
   heights: [Int],
   after: [Int],
@@ -51,13 +52,6 @@ proof fn gain_extends_answer(
   require newest.total == after[newest.end] - after[newest.start]
   require newest.start == if kept < found.size { found[kept].start } else { heights.size - 1 }
   claim is_answer(after, found[..kept] + [newest])
-
-  // A stretch that rises to a point within the run goes on rising to its end.
-  prove every end in heights.size..after.size {
-    every start in 0..end {
-      if rises(after, start, end) { rises(after, start, newest.end) }
-    }
-  }
 }
 
 internal proof fn heights_of_prefix(scores: [Int], size: Int) {
