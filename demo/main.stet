@@ -1,5 +1,5 @@
 // Two uses of the package: a whole sequence at once, and one that arrives in pieces.
-import streaks { Finder, Streak }
+import streaks { Finder, Limits, Streak }
 
 // A loss outweighs a gain, so a region has to be over 60% G and C to have a positive total.
 fn gc_score(base: u8) -> Int {
@@ -7,11 +7,9 @@ fn gc_score(base: u8) -> Int {
 }
 
 fn print_gc_rich_regions(dna: Str) {
-  for streak in streaks.find(dna.bytes, gc_score) {
-    // Even a lone G is a streak, so keep just the strong ones.
-    if streak.total >= 10 {
-      Console.print("{describe("bases", streak)}: {dna[streak.start..streak.end]}")
-    }
+  // Even a lone G is a streak, so keep just the strong ones.
+  for streak in streaks.find_limited(dna.bytes, gc_score, Limits(least_total: 10)) {
+    Console.print("{describe("bases", streak)}: {dna[streak.start..streak.end]}")
   }
 }
 
