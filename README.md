@@ -2,7 +2,19 @@
 
 Where in a sequence do the gains outweigh the losses? Give this Stet package your items and a function that scores each as a whole number, and it returns every maximal high-scoring stretch, or *streak*, with its position and total. There's no window size to choose. It uses the Ruzzo-Tompa algorithm with back links, so time and memory are linear.
 
-Add it to your project with `stet add PATH_TO_THIS_FOLDER local/streaks`, and then:
+A genome tool can use it to find regions that are rich in certain bases, and a web reader to separate an article from the clutter around it.
+
+## Finding streaks
+
+Make a project, and add the package to it.
+
+```sh
+stet new regions tool empty
+cd regions
+stet add PATH_TO_THIS_FOLDER local/streaks
+```
+
+Save this as src/main.stet, and `stet run` prints the lines below it. The other examples on this page work the same way.
 
 ```stet
 import local/streaks
@@ -54,9 +66,9 @@ at the end: 2..5
 | `finder.take_settled()` | Removes and returns the streaks that have settled, which no later score can change. Calling it is optional. |
 | `finder.finish()` | Ends the sequence, and returns the streaks that haven't been taken. |
 
-Streaks settle whenever the running total falls back to its lowest point. If you take them as you go, a Finder's memory depends on the longest wait for that, and not on the length of the sequence. It keeps the room that the longest wait needed until you finish or drop it.
+Positions count from the start of the whole sequence, however many streaks you've taken. Streaks settle whenever the running total falls back to its lowest point. If you take them as you go, a Finder's memory depends on the longest wait for that, and not on the length of the sequence. It keeps the room that the longest wait needed until you finish or drop it.
 
-demo/main.stet is a longer example, which also picks an article out of a page's clutter.
+For a longer example, which also picks an article out of a page's clutter, run `stet run demo/main.stet` in this folder.
 
 ## Runs
 
@@ -122,19 +134,17 @@ at the end: 28..32
 
 Without the dip limit, 0..6 and 9..17 would be one streak. The least total leaves out the lone C at 22, and the count leaves out 28..32.
 
-`Limits(…)` fails with `NegativeLimit` if the dip limit or the count is negative, so that happens before any item is scored. A `LimitedFinder` has the same calls as a `Finder`. These are the promises that each limit changes:
+`Limits(…)` fails with `NegativeLimit` if the dip limit or the count is negative, so that happens before any item is scored.
 
-| Without limits | With a dip limit | With a least total | With a count |
-|-|-|-|-|
-| The streaks are the slow method's, and every gain is in one | They're the slow method's over allowed stretches | The weaker ones are left out | All but the best are left out |
-| A best stretch of the whole sequence is among them | A best allowed stretch is | Unless none is kept | Unless none is kept |
-| They settle at the lowest point | They settle once no allowed stretch that ends at the latest item has a positive total | No change | No change |
-| `take_settled` hands over all that have settled | No change | Only those that reach it | None, since a later streak could displace them. They all come at the finish |
-| A total that's too large is an overflow | Only an allowed stretch's is | No change | No change |
-| Time is linear | No change | No change | Times the count's logarithm, at most |
-| Memory follows the streaks not yet taken, and the longest wait to settle | The waits can only be shorter | A settled streak that misses it is forgotten at once | No more settled streaks than that are remembered |
+A `LimitedFinder` has the same calls as a `Finder`, but the limits change what it hands over, and what it remembers.
 
-Whatever the limits, the streaks come in order and never overlap, each has its true total, trimming either end would lower it, and positions count from the start of the whole sequence. Feeding scores in gradually gives the same streaks as passing them all at once.
+- With a dip limit, streaks settle once no allowed stretch that ends at the latest item has a positive total. So the waits can only be shorter.
+- With a least total, `take_settled` hands over only the settled streaks that reach it. The others are forgotten at once.
+- With a count, `take_settled` hands over none, since a later streak could displace them. They all come at the finish, and no more settled streaks than the count are remembered.
+
+Time is linear with any limits, except that a count may add a factor of its logarithm.
+
+**No limit puts a bound on memory,** since streaks are remembered until they settle. If the running total never returns to its lowest point, and no dip is too deep, nothing settles. For example, a gain of 10 and then 8 million runs that lose 5 and gain 5 in turn took over 250 MB, despite a count of 2 and a dip limit of 100.
 
 ## Overflow
 
@@ -172,42 +182,41 @@ Under `must not panic`, your program has to prove that `items[streak.start..stre
 - catches a refused `push`, and then pushes 0, skips the item or stops
 - calls `push_run` with a length of 1, even within an `if` or a `match`
 
-Other loops may need a hint, such as those that feed runs of varying lengths, catch a refused run, feed in two separate `if`s or in a nested loop, or leave all their streaks until the end. Begin the loop's body with `invariant finder.position == at`, where `at` counts the items so far, as in `for at, item in items`. Write `<=` if you skip some. If you keep the count yourself, add `and at <= items.size`.
+Other loops may need a hint, such as those that feed runs of varying lengths, catch a refused run, feed in two separate `if`s or in a nested loop, or leave all their streaks until the end. Begin the loop's body with `invariant finder.position == at`, where `at` counts the items so far, as in `for at, item in items`. Write `<=` if you skip some. If you keep the count yourself, add `and at <= items.size`. A release searches longer than an ordinary `stet prove` does, so it may accept a loop that the ordinary proof doesn't.
 
 ## What's proved
 
-A *record* below is a streak that a finder holds in memory, whether it has settled or may still grow. Each gain searches back through the records for those that it absorbs.
+These promises hold for every sequence of scores, with any limits or none, except where one says otherwise. With no dip limit, every stretch is allowed. The proofs are in proved.stet, proved_limits.stet and the claims on the package's types and calls.
 
-For every sequence of scores, with no limits (proved.stet, and the claims in streaks.stet):
+**Which streaks you get**
 
 - The streaks come in order and never overlap. Each has its true total, which is positive, and trimming either end would lower it.
-- If any item scores above zero, a best stretch of the whole sequence is among them.
-- They're exactly what the slow method gives: take the best stretch, the shortest on ties, and repeat on either side (slow_method.stet).
-- A Finder gives that answer too, for the scores that it accepted, no matter when its streaks are taken.
-- After `take_settled`, exactly the streaks up to the running total's last lowest point have been handed over. Those that it holds back could still change: a large enough gain would absorb them, unless it's refused as an overflow.
-- `find` fails exactly when some stretch totals more than an Int can hold, and names the first item at which such a stretch ends. `push` fails exactly when its score would end such a stretch, or 2^56 items have been accepted. It then names that score's position, and changes nothing.
+- With no least total or count, they're exactly what the slow method gives: take the best allowed stretch, the shortest on ties, and repeat on either side (slow_method.stet). So no streak contains too deep a dip.
+- The least total and the count only choose among those, and never alter one. What's kept reaches the least total and is within the count. A streak that reaches the least total is left out only if the count is used up by streaks that total more, or the same and come earlier. So none that's left out totals more than one that's kept.
+- If any streak is kept, a best allowed stretch of the whole sequence is. With no limits, one is kept whenever any item scores above zero.
+
+**Feeding a finder**
+
+- Either kind of finder gives those same streaks for the items that it accepted. That holds for any mix of runs and single scores, no matter when the streaks are taken.
+- After `take_settled`, exactly the settled streaks that reach any least total have been handed over. With a count, it returns none.
+- The streaks that a `Finder` holds back could still change: a large enough gain would absorb them, unless it's refused as an overflow. This isn't claimed of a `LimitedFinder`.
+
+**Failures**
+
+- An item is refused exactly when it would end an allowed stretch that totals more than an Int can hold, or 2^56 items have been accepted. `find`, `find_limited`, `push` and `push_run` fail with `Overflow` exactly when one of their items is refused, and name the first.
+- `push_run` fails with `NegativeLength` exactly when the length is negative, and `Limits(…)` fails exactly when the dip limit or the count is negative.
+- A `push` or `push_run` that fails changes nothing.
 - Every call ends, and none panics. A program under `must not panic` can use the package, and can prove that `items[streak.start..streak.end]` is in range.
-- The searches look at no more than two records for each score, on average. One `push` can look at many.
-- A Finder, which `find` also uses, holds at most one record for each score. After `take_settled`, that's at most one for each score since the last lowest point.
 
-For every sequence of scores and any limits (proved_limits.stet, and the claims in limited.stet and limits.stet):
+**Work and memory**
 
-- With only a dip limit, the streaks are exactly the slow method's over allowed stretches.
-- The least total and the count only choose among those, and never alter one. What's kept is in order, reaches the least total and is within the count. A streak that reaches the least total is left out only if the count is used up by streaks that total more, or the same and come earlier.
-- So no streak contains too deep a dip, none that's left out totals more than one that's kept, and if any is kept, a best allowed stretch is.
-- A LimitedFinder gives the same streaks as `find_limited`, no matter when they're taken.
-- After `take_settled`, exactly the settled streaks that reach the least total have been handed over. With a count, it returns none.
-- `find_limited` and `push` fail as above, counting only allowed stretches. `Limits(…)` fails exactly when the dip limit or the count is negative.
-- Every call ends, none panics, and a caller can prove that a streak's items are in range.
-- Between calls, the only settled streaks that a LimitedFinder holds are those that the limits keep and you haven't taken, so no more than the count. Besides those, it holds at most one record for each score since streaks last settled. The count and the least total don't limit that part.
+A *record* is a streak that a finder holds in memory, whether it has settled or may still grow. Each gain searches back through the records for those that it absorbs. `find` and `find_limited` use a finder too.
 
-For every run, with or without limits (the claims on each `push_run`, and both files of proofs):
+- The searches look at no more than two records for each score, on average, and a run of any length counts as one score. One call can look at many.
+- A `Finder` holds at most one record for each item, and a run adds at most one to either kind of finder, whatever its length.
+- After `take_settled`, a `Finder` holds at most one record for each item since streaks last settled. Between any two calls, so does a `LimitedFinder`, besides the settled streaks that the limits keep and you haven't taken, which are no more than the count. The count and the least total don't limit the unsettled records.
 
-- A run that's accepted adds exactly its items to the sequence. So any mix of runs and single scores gives the same streaks as the items one at a time, and settles as above.
-- `push_run` fails with `NegativeLength` exactly when the length is negative. Otherwise it fails exactly when `push` would refuse one of its items, and names the first. A call that fails changes nothing, and none panics.
-- Whatever its length, a run adds at most one record, and counts as just one score in the searches' average of two records for each score.
-
-Where the proofs stop:
+**Where the proofs stop**
 
 - `find` and `find_limited` are proved here for Int items that are their own scores. Your own program's proofs check what they rely on again, for your items and your score function.
 - To prove that a streak's items are in range, some loops that feed a finder need a hint (see Callers that rule out panics). For a Str, it's still up to you that a streak doesn't cut a character in two.
@@ -216,10 +225,20 @@ Where the proofs stop:
 
 ## What's only tested
 
-- That `find` and `find_limited` work on other types of item, and score each one once, in order, stopping at an overflow.
-- Linear time and memory. test/large.stet runs 4 million items through `find` and a Finder, in six shapes, including one that takes quadratic time without back links, and one full of zeros and ties. It fails if a search takes over a second plus 2 µs an item, or over 1 MiB plus 400 bytes an item. `find` has taken 4 to 60 ns an item, depending on the shape and the machine.
-- That a Finder whose streaks are taken as it goes stays small in bytes. The same script gives one 16 million scores, under a limit of 1 MiB.
-- Time and memory with limits, including the count's logarithm. The same script runs 16 million scores under 1 MiB with a least total or a small count, keeps the best million of two million rising streaks, and runs a dip that's 4 million items long, all within the time limit above.
-- That a run's length costs nothing. The same script feeds a million pairs of runs, of up to two billion items each, and three runs of a trillion. Each case gets a second and 1 MiB.
-- What a new user sees. test/user.sh adds the package to a new project, expects no warning, runs the examples above, proves twelve callers under `must not panic`, and checks that a negative limit can't be set directly.
-- Which loops need no hint, since that depends on the prover's search. test/loops.sh proves callers of each kind above, and one with the hint. It releases them all, with one more that needs a longer search, and checks what seven of them print.
+- The tests check that `find` and `find_limited` work on other types of item, and score each one once, in order, stopping at an overflow.
+- Time and memory are measured by test/large.stet. A search there fails if it takes over a second plus 2 µs an item, or over 1 MiB plus 400 bytes an item. `find` has taken 4 to 60 ns an item, depending on the shape and the machine.
+  - It puts 4 million items through `find` and a Finder in six shapes, including one that takes quadratic time without back links, and one full of zeros and ties.
+  - It allows just 1 MiB for 16 million scores, both for a Finder whose streaks are taken as it goes, and for a search with a least total or a small count, whose streaks a dip limit settles.
+  - It keeps the best million of two million rising streaks, which tests the count's logarithm, and searches a dip that's 4 million items long.
+  - It feeds a million pairs of runs, of up to two billion items each, and three runs of a trillion. Each of those cases gets a second and 1 MiB.
+- What a new user sees is checked by test/user.sh. It adds the package to a new project, expects no warning, runs the examples above, proves twelve callers under `must not panic`, and checks that a negative limit can't be set directly.
+- Which loops need no hint depends on the prover's search, so it can only be tested. test/loops.sh proves callers of each kind above, and one with the hint. It releases them all, with one more that needs a longer search, and checks what seven of them print.
+
+## Working on the package
+
+To check a change, run `stet prove --thorough` and then `stet test --thorough --scripts`. NOTES.md has the rules that every change must keep. Before you touch a finder's claims, read the comment on callers' loops at the top of streaks.stet.
+
+- streaks.stet has `find` and `Finder`. They rely on candidates.stet for the search along back links, and on overflow.stet for a run's arithmetic.
+- limited.stet has `find_limited` and `LimitedFinder`. They rely on limits.stet for `Limits`, and on shortlist.stet to apply the least total and the count.
+- answer.stet and limited_answer.stet say what the right answer is, and proofs/ says why the code gives it.
+- streaks.tests and tests/ hold the examples, and a second slow method to compare with.
