@@ -1,4 +1,4 @@
-// The main.stet of a user who rules out every panic. test/user.sh proves it in a project of its own.
+// The main.stet of a user who rules out every panic, which test/user.sh proves in a new project.
 // It has every caller but the loops that take streaks on each pass, which are in test/loops.sh.
 import local/streaks { Finder, LimitedFinder, Limits, Streak, heights_of, is_answer }
 
